@@ -1,0 +1,20 @@
+# Notes
+
+## Open questions about the spec
+Each has the answer that the package gives today.
+
+- **Does an item that ends as another starts overlap it?** No, unless there's breathing room. The room is the least distance between two items in a lane, and isn't added on both sides.
+- **What does an item of no length take up?** The one unit at its start, or the breathing room if there is any. Otherwise two milestones at the same time would be drawn on top of each other.
+- **Which items overflow?** Those that find every lane taken when they start, even if they had a lane last time. That isn't always the fewest that could overflow.
+- **When is an old lane "free and in range"?** Free when the item starts, and below its cluster's width. So a cluster never stays wide just to keep an old lane.
+- **Which way does an item widen?** Only toward higher lanes, so that two items never want the same empty space.
+- **Do overflow items belong to clusters?** Yes, and they link them as any item does. So clusters don't change with the lane limit, and each can show its own "+3 more".
+
+## Rules that must always hold
+1. No two items in a lane overlap, or come closer than the breathing room.
+2. Widening never causes a collision, and never leaves the cluster's width.
+3. Without a lane limit, each cluster uses exactly as many lanes as its busiest moment needs, counting the breathing room. With one, it uses that many or the limit, whichever is less.
+4. Every item is placed or listed as overflow, and never both. It overflows only if every allowed lane is taken when it starts.
+5. An item keeps its old lane when that is free and in range.
+6. Two items share a cluster exactly when a chain of overlaps links them.
+7. An item can widen all the way to the next item in its way, or to its cluster's edge.

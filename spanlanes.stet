@@ -1,0 +1,3 @@
+// Deals overlapping spans into the fewest parallel lanes, for calendars and timelines.
+
+pub module
