@@ -1,0 +1,37 @@
+// Puts the items in the order that they're dealt, and works out which ones overlap.
+//
+// This is the only pass that looks at times. The others know an item by its turn, which is its
+// position in that order, and all that they need is each turn's reach: the first later turn that
+// it doesn't overlap. So turn a overlaps a later turn b exactly when b < reach[a].
+
+// A span from start up to end, in any unit. It doesn't include the end.
+pub data Item { start: Int, end: Int }
+
+pub data Sweep {
+  order: List<Size>,  // For each turn, the index of its item.
+  reach: List<Size>,
+}
+
+pub fn Sweep.new(items: [Item], gap: Int) -> Sweep {
+  order = dealing_order(items)
+  starts = order.map(index => items[index].start)
+  reach = order.map(index => {
+    clear = clear_from(items[index], gap)
+    Size(starts.partition_point(start => start < clear))
+  })
+
+  Sweep { order, reach }
+}
+
+// Of the items that start together, the longer come first, and then those that were given first.
+fn dealing_order(items: [Item]) -> List<Size> {
+  var order = List.filled_by(items.size, index => Size(index))
+  order.sort_by(index => (items[index].start, -i128(items[index].end)))
+  order
+}
+
+// Returns the earliest time at which another item may follow this one in its lane.
+fn clear_from(item: Item, gap: Int) -> i128 {
+  // An item of no length still takes up the unit at its start, or it could be hidden by another.
+  max(i128(item.end) + gap, i128(item.start) + 1)
+}

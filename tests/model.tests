@@ -1,0 +1,69 @@
+// Checks generated layouts against the rules in NOTES.md, in the slowest and plainest way. It goes
+// through time a unit at a time, and shares no code with the package.
+
+import spanlanes { Item, Layout, arrange }
+
+// The numbers are small, so that items often overlap, touch and tie.
+type Start = Int where -6 <= it <= 18
+type Length = Int where 0 <= it <= 7
+type Gap = Int where 0 <= it <= 3
+type Drawn { start: Start, length: Length }
+
+type Case { items: List<Item>, gap: Int }
+
+fn Case.new(drawn: [Drawn], gap: Int) -> Case {
+  Case { items: drawn.map(d => Item { start: d.start, end: d.start + d.length }), gap }
+}
+
+fn Case.layout(self) -> Layout { arrange(@items, @gap) }
+fn Case.indexes(self) -> List<Size> { List.filled_by(@items.size, index => Size(index)) }
+
+fn Case.moments(self, index: Size) -> List<Int> {
+  item = @items[index]
+  List.filled_by(max(item.end + @gap - item.start, 1), offset => item.start + offset)
+}
+
+fn Case.overlap(self, a: Size, b: Size) -> Bool {
+  others = @moments(b)
+  @moments(a).any(moment => others.has(moment))
+}
+
+// Returns the items that a chain of overlaps links to this one, including itself.
+fn Case.linked(self, index: Size) -> List<Size> {
+  var found: List<Size> = [index], done = 0
+  while done < found.size {
+    for other in @indexes() {
+      if not found.has(other) and @overlap(found[done], other) { found.push(other) }
+    }
+
+    done += 1
+  }
+
+  found.sorted()
+}
+
+fn Case.busiest(self, group: [Size]) -> Int {
+  moments = group.flat_map(index => @moments(index))
+  moments.map(moment => moments.count(other => other == moment)).max() else 0
+}
+
+fn Case.check_clusters(self, layout: Layout) {
+  expect layout.cluster_of.size == @items.size
+  expect layout.clusters.flat_map(cluster => cluster.items).sorted() == @indexes()
+  expect layout.clusters.map(cluster => cluster.start).is_sorted()
+  for number, cluster in layout.clusters {
+    starts = cluster.items.map(index => @items[index].start)
+    expect cluster.items.sorted() == @linked(cluster.items[0])
+    expect cluster.items.all(index => layout.cluster_of[index] == number)
+    expect starts.is_sorted() and cluster.start == starts[0]
+    expect cluster.end == cluster.items.map(index => @items[index].end).max()
+    expect cluster.lanes_needed == @busiest(cluster.items)
+  }
+}
+
+fn Case.check(self) {
+  layout = @layout()
+  @check_clusters(layout)
+}
+
+test "every layout follows the rules" (drawn: List<Drawn>, gap: Gap) { Case(drawn, gap).check() }
