@@ -3,51 +3,83 @@
 pub module
 
 import ./passes/clustering { Clustering }
+import ./passes/dealing { deal }
 import ./passes/sweep { Sweep }
 
 pub type Item = sweep.Item
+
+// Where an item goes.
+pub data Placement {
+  lane: Size,   // Counted from 0.
+  width: Size,  // How many lanes its cluster uses.
+}
 
 // A group of items that are linked by overlaps, counting the gap.
 pub data Cluster {
   start: Int,          // The earliest start of its items.
   end: Int,            // The latest end of its items, without the gap.
+  width: Size,         // How many lanes it uses, which is lanes_needed unless max_lanes is less.
   lanes_needed: Size,  // How many items run at its busiest moment.
   items: List<Size>,   // The indexes of its items, in order of their starts.
 }
 
+// An index is an item's position in the list that was arranged.
 pub data Layout {
+  placements: List<Placement?>,  // For each item, where it goes, or none if it overflowed.
+  overflow: List<Size>,  // The indexes of the items that found no lane, from lowest to highest.
   clusters: List<Cluster>,  // In order of time.
-  cluster_of: List<Size>,   // For each item, its index in clusters.
+  cluster_of: List<Size>,  // For each item, its index in clusters.
 }
 
 // ends_before_start holds the index of the first such item.
-pub type Problem = ends_before_start(Size) | negative_gap
+pub type Problem = ends_before_start(Size) | negative_gap | negative_max_lanes
 
 Problem is Shown {
   fn text(self) -> Text {
     match self {
       :ends_before_start(index) => "item {index} ends before it starts"
       :negative_gap => "the gap is negative"
+      :negative_max_lanes => "max_lanes is negative"
     }
   }
 }
 
 // Lays out items, which may be in any order. gap is the breathing room: the least distance from
-// one item's end to the next one's start in the same lane.
-pub fn arrange(items: [Item], gap: Int = 0) -> Layout fails Problem {
+// one item's end to the next one's start in the same lane. An item overflows if max_lanes lanes are
+// all taken when it starts.
+pub fn arrange(items: [Item], gap: Int = 0, max_lanes: Int? = none) -> Layout fails Problem {
   if gap < 0 { fail :negative_gap }
+  if max_lanes is some(limit) and limit < 0 { fail :negative_max_lanes }
   if items.find_where(item => item.end < item.start) is some(index) {
     fail :ends_before_start(index)
   }
 
   Sweep { order, reach } = Sweep(items, gap)
   clustering = Clustering(reach)
+  widths = clustering.cluster_of.map(number => allowed(clustering.peaks[number], max_lanes))
+  lanes = deal(reach, widths)
 
   turn_of = turns_by_item(order)
+  placements = turn_of.map(turn => lanes[turn].map(lane => Placement { lane, width: widths[turn] }))
   Layout {
-    clusters: describe_clusters(items, order, clustering),
+    placements,
+    overflow: unplaced(placements),
+    clusters: describe_clusters(items, order, clustering, widths),
     cluster_of: turn_of.map(turn => clustering.cluster_of[turn]),
   }
+}
+
+fn allowed(lanes_needed: Size, max_lanes: Int?) -> Size {
+  if max_lanes is some(limit) and limit < lanes_needed { limit } else { lanes_needed }
+}
+
+fn unplaced(placements: [Placement?]) -> List<Size> {
+  var indexes = List<Size>()
+  for index, placement in placements {
+    if placement is none { indexes.push(index) }
+  }
+
+  indexes
 }
 
 fn turns_by_item(order: [Size]) -> List<Size> {
@@ -56,13 +88,19 @@ fn turns_by_item(order: [Size]) -> List<Size> {
   turn_of
 }
 
-fn describe_clusters(items: [Item], order: [Size], clustering: Clustering) -> List<Cluster> {
+fn describe_clusters(
+  items: [Item],
+  order: [Size],
+  clustering: Clustering,
+  widths: [Size],
+) -> List<Cluster> {
   var clusters = List<Cluster>()
   for turn, index in order {
     Item { start, end, .. } = items[index]
     number = clustering.cluster_of[turn]
     if number == clusters.size {
-      clusters.push(Cluster { start, end, lanes_needed: clustering.peaks[number], items: [] })
+      lanes_needed = clustering.peaks[number]
+      clusters.push(Cluster { start, end, width: widths[turn], lanes_needed, items: [] })
     }
 
     edit cluster = clusters[number]

@@ -1,8 +1,9 @@
 // Layouts that were worked out by hand.
 
-import spanlanes { Cluster, Item, arrange }
+import spanlanes { Cluster, Item, Layout, arrange }
 
 fn span(start: Int, end: Int) -> Item { Item { start, end } }
+fn lanes(layout: Layout) -> List<Size?> { layout.placements.map(placement => placement?.lane) }
 
 test "no items make no clusters" { expect arrange([]).clusters.is_empty() }
 
@@ -10,8 +11,8 @@ test "a chain of overlaps is one cluster, which only needs lanes for its busiest
   layout = arrange([span(20, 30), span(8, 15), span(0, 5), span(4, 9)])
   expect layout.cluster_of == [1, 0, 0, 0]
   expect layout.clusters == [
-    Cluster { start: 0, end: 15, lanes_needed: 2, items: [2, 3, 1] },
-    Cluster { start: 20, end: 30, lanes_needed: 1, items: [0] },
+    Cluster { start: 0, end: 15, width: 2, lanes_needed: 2, items: [2, 3, 1] },
+    Cluster { start: 20, end: 30, width: 1, lanes_needed: 1, items: [0] },
   ]
 }
 
@@ -35,7 +36,29 @@ test "times and gaps may be as large as an Int" {
   expect arrange([span(low, high), span(high, high)], gap: high).cluster_of == [0, 0]
 }
 
+test "an item takes the lowest free lane" {
+  expect lanes(arrange([span(0, 4), span(1, 9), span(2, 4), span(4, 6)])) == [0, 1, 2, 0]
+}
+
+test "of items that start together, the longer go first, and then those given first" {
+  expect lanes(arrange([span(0, 3), span(0, 9), span(0, 3)])) == [1, 0, 2]
+}
+
+test "an item that finds every lane taken overflows, and blocks nothing" {
+  layout = arrange([span(2, 20), span(0, 5), span(1, 5), span(6, 9), span(6, 9)], max_lanes: 2)
+  expect lanes(layout) == [none, 0, 1, 0, 1]
+  expect layout.overflow == [0]
+  expect layout.clusters.map(cluster => (cluster.width, cluster.lanes_needed)) == [(2, 3)]
+}
+
+test "a limit may be 0, or far more than is needed" {
+  items = [span(7, 9), span(0, 5)]
+  expect arrange(items, max_lanes: 0).overflow == [0, 1]
+  expect arrange(items, max_lanes: Int.max_value()) == arrange(items)
+}
+
 test "bad input is refused" {
   expect arrange([span(0, 1), span(5, 4), span(3, 2)]) fails :ends_before_start(1)
   expect arrange([span(0, 1)], gap: -1) fails :negative_gap
+  expect arrange([span(0, 1)], max_lanes: -1) fails :negative_max_lanes
 }

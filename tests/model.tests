@@ -7,15 +7,17 @@ import spanlanes { Item, Layout, arrange }
 type Start = Int where -6 <= it <= 18
 type Length = Int where 0 <= it <= 7
 type Gap = Int where 0 <= it <= 3
+type Limit = Int where 0 <= it <= 5
 type Drawn { start: Start, length: Length }
 
-type Case { items: List<Item>, gap: Int }
+type Case { items: List<Item>, gap: Int, limit: Int? }
 
-fn Case.new(drawn: [Drawn], gap: Int) -> Case {
-  Case { items: drawn.map(d => Item { start: d.start, end: d.start + d.length }), gap }
+fn Case.new(drawn: [Drawn], gap: Int, limit: Limit?) -> Case {
+  items = drawn.map(d => Item { start: d.start, end: d.start + d.length })
+  Case { items, gap, limit: limit.map(lanes => Int(lanes)) }
 }
 
-fn Case.layout(self) -> Layout { arrange(@items, @gap) }
+fn Case.layout(self) -> Layout { arrange(@items, @gap, @limit) }
 fn Case.indexes(self) -> List<Size> { List.filled_by(@items.size, index => Size(index)) }
 
 fn Case.moments(self, index: Size) -> List<Int> {
@@ -58,12 +60,41 @@ fn Case.check_clusters(self, layout: Layout) {
     expect starts.is_sorted() and cluster.start == starts[0]
     expect cluster.end == cluster.items.map(index => @items[index].end).max()
     expect cluster.lanes_needed == @busiest(cluster.items)
+    expect cluster.width == min(cluster.lanes_needed, @limit else cluster.lanes_needed)
+
+    placed = cluster.items.filter_map(index => layout.placements[index])
+    expect placed.all(placement => placement.width == cluster.width)
+    expect placed.all(placement => placement.lane < cluster.width)
+    expect Set.of(placed.map(placement => placement.lane)).size == cluster.width
+  }
+}
+
+// Returns the lanes of the other items that are running when this one starts.
+fn Case.taken_at_start(self, layout: Layout, index: Size) -> List<Size> {
+  @indexes()
+    .filter(other => other != index and @moments(other).has(@items[index].start))
+    .filter_map(other => layout.placements[other]?.lane)
+}
+
+fn Case.check_lanes(self, layout: Layout) {
+  expect layout.placements.size == @items.size
+  expect layout.overflow == @indexes().filter(index => layout.placements[index] is none)
+  for index, placement in layout.placements {
+    taken = @taken_at_start(layout, index)
+    if placement is some(placed) {
+      expect not taken.has(placed.lane)
+    } else {
+      expect @limit == taken.size
+    }
   }
 }
 
 fn Case.check(self) {
   layout = @layout()
   @check_clusters(layout)
+  @check_lanes(layout)
 }
 
-test "every layout follows the rules" (drawn: List<Drawn>, gap: Gap) { Case(drawn, gap).check() }
+test "every layout follows the rules" (drawn: List<Drawn>, gap: Gap, limit: Limit?) {
+  Case(drawn, gap, limit).check()
+}
