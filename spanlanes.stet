@@ -5,12 +5,14 @@ pub module
 import ./passes/clustering { Clustering }
 import ./passes/dealing { deal }
 import ./passes/sweep { Sweep }
+import ./passes/widening { find_stops }
 
 pub type Item = sweep.Item
 
-// Where an item goes.
+// Where an item goes. Widened, it covers `1 + room` of `width` equal lanes, starting at `lane`.
 pub data Placement {
   lane: Size,   // Counted from 0.
+  room: Size,   // How many of the next higher lanes it can widen into.
   width: Size,  // How many lanes its cluster uses.
 }
 
@@ -58,9 +60,14 @@ pub fn arrange(items: [Item], gap: Int = 0, max_lanes: Int? = none) -> Layout fa
   clustering = Clustering(reach)
   widths = clustering.cluster_of.map(number => allowed(clustering.peaks[number], max_lanes))
   lanes = deal(reach, widths)
+  stops = find_stops(reach, widths, lanes)
 
   turn_of = turns_by_item(order)
-  placements = turn_of.map(turn => lanes[turn].map(lane => Placement { lane, width: widths[turn] }))
+  placements = turn_of.map(turn => {
+    lane = try lanes[turn]
+    some(Placement { lane, room: stops[turn] - lane - 1, width: widths[turn] })
+  })
+
   Layout {
     placements,
     overflow: unplaced(placements),

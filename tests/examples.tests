@@ -4,6 +4,7 @@ import spanlanes { Cluster, Item, Layout, arrange }
 
 fn span(start: Int, end: Int) -> Item { Item { start, end } }
 fn lanes(layout: Layout) -> List<Size?> { layout.placements.map(placement => placement?.lane) }
+fn rooms(layout: Layout) -> List<Size?> { layout.placements.map(placement => placement?.room) }
 
 test "no items make no clusters" { expect arrange([]).clusters.is_empty() }
 
@@ -55,6 +56,24 @@ test "a limit may be 0, or far more than is needed" {
   items = [span(7, 9), span(0, 5)]
   expect arrange(items, max_lanes: 0).overflow == [0, 1]
   expect arrange(items, max_lanes: Int.max_value()) == arrange(items)
+}
+
+test "an item widens up to its cluster's edge" {
+  layout = arrange([span(0, 20), span(0, 5), span(0, 5), span(0, 5), span(8, 9), span(30, 40)])
+  expect lanes(layout) == [0, 1, 2, 3, 1, 0]
+  expect rooms(layout) == [0, 0, 0, 0, 2, 0]
+}
+
+test "widening stops at an item that started earlier, counting the gap" {
+  layout = arrange([span(0, 2), span(0, 2), span(1, 7), span(8, 9)], gap: 2)
+  expect lanes(layout) == [0, 1, 2, 0]
+  expect rooms(layout) == [0, 0, 0, 1]
+}
+
+test "widening stops at an item that starts later" {
+  layout = arrange([span(0, 2), span(0, 2), span(1, 6), span(5, 12), span(8, 9)])
+  expect lanes(layout) == [0, 1, 2, 0, 1]
+  expect rooms(layout) == [0, 0, 0, 0, 1]
 }
 
 test "bad input is refused" {

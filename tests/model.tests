@@ -89,10 +89,33 @@ fn Case.check_lanes(self, layout: Layout) {
   }
 }
 
+fn Case.check_widening(self, layout: Layout) {
+  // No two widened items cover the same lane at the same moment.
+  var covered = Set<(Size, Int)>()
+  for index, placement in layout.placements {
+    placed = placement else continue
+    expect placed.lane + placed.room < placed.width
+    for lane in placed.lane..=placed.lane + placed.room {
+      for moment in @moments(index) {
+        expect not covered.has((lane, moment))
+        covered.add((lane, moment))
+      }
+    }
+  }
+
+  // None of them could widen any further.
+  for index, placement in layout.placements {
+    placed = placement else continue
+    next = placed.lane + placed.room + 1
+    expect next == placed.width or @moments(index).any(moment => covered.has((next, moment)))
+  }
+}
+
 fn Case.check(self) {
   layout = @layout()
   @check_clusters(layout)
   @check_lanes(layout)
+  @check_widening(layout)
 }
 
 test "every layout follows the rules" (drawn: List<Drawn>, gap: Gap, limit: Limit?) {
