@@ -4,7 +4,7 @@ pub module
 
 import ./passes/clustering { Clustering }
 import ./passes/dealing { deal }
-import ./passes/sweep { Sweep }
+import ./passes/sweep { Sweep, old_lane_within }
 import ./passes/widening { find_stops }
 
 pub type Item = sweep.Item
@@ -56,10 +56,14 @@ pub fn arrange(items: [Item], gap: Int = 0, max_lanes: Int? = none) -> Layout fa
     fail :ends_before_start(index)
   }
 
-  Sweep { order, reach } = Sweep(items, gap)
+  // No layout needs more lanes than it has items.
+  lane_limit = Size(min(max_lanes else items.size, items.size))
+  Sweep { order, reach } = Sweep(items, gap, lane_limit)
   clustering = Clustering(reach)
-  widths = clustering.cluster_of.map(number => allowed(clustering.peaks[number], max_lanes))
-  lanes = deal(reach, widths)
+  widths: List<Size> =
+    clustering.cluster_of.map(number => min(clustering.peaks[number], lane_limit))
+  old_lanes = List.filled_by(order.size, turn => old_lane_within(items[order[turn]], widths[turn]))
+  lanes = deal(reach, widths, old_lanes)
   stops = find_stops(reach, widths, lanes)
 
   turn_of = turns_by_item(order)
@@ -74,10 +78,6 @@ pub fn arrange(items: [Item], gap: Int = 0, max_lanes: Int? = none) -> Layout fa
     clusters: describe_clusters(items, order, clustering, widths),
     cluster_of: turn_of.map(turn => clustering.cluster_of[turn]),
   }
-}
-
-fn allowed(lanes_needed: Size, max_lanes: Int?) -> Size {
-  if max_lanes is some(limit) and limit < lanes_needed { limit } else { lanes_needed }
 }
 
 fn unplaced(placements: [Placement?]) -> List<Size> {

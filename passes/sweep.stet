@@ -5,15 +5,24 @@
 // it doesn't overlap. So turn a overlaps a later turn b exactly when b < reach[a].
 
 // A span from start up to end, in any unit. It doesn't include the end.
-pub data Item { start: Int, end: Int }
+pub data Item {
+  start: Int,
+  end: Int,
+  old_lane: Int? = none,  // The lane that it had last time. One that's out of range is ignored.
+}
+
+// Returns the item's old lane, if that's one of the first `width` lanes.
+pub fn old_lane_within(item: Item, width: Size) -> Size? {
+  if item.old_lane is some(lane) and 0 <= lane < width { lane } else { none }
+}
 
 pub data Sweep {
   order: List<Size>,  // For each turn, the index of its item.
   reach: List<Size>,
 }
 
-pub fn Sweep.new(items: [Item], gap: Int) -> Sweep {
-  order = dealing_order(items)
+pub fn Sweep.new(items: [Item], gap: Int, lane_limit: Size) -> Sweep {
+  order = dealing_order(items, lane_limit)
   starts = order.map(index => items[index].start)
   reach = order.map(index => {
     clear = clear_from(items[index], gap)
@@ -23,10 +32,15 @@ pub fn Sweep.new(items: [Item], gap: Int) -> Sweep {
   Sweep { order, reach }
 }
 
-// Of the items that start together, the longer come first, and then those that were given first.
-fn dealing_order(items: [Item]) -> List<Size> {
+// Of the items that start together, those with an old lane come first, so that a new one overflows
+// before they do. After that the longer come first, and then those that were given first.
+fn dealing_order(items: [Item], lane_limit: Size) -> List<Size> {
   var order = List.filled_by(items.size, index => Size(index))
-  order.sort_by(index => (items[index].start, -i128(items[index].end)))
+  order.sort_by(index => {
+    item = items[index]
+    (item.start, old_lane_within(item, lane_limit) is none, -i128(item.end))
+  })
+
   order
 }
 

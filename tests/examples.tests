@@ -3,6 +3,7 @@
 import spanlanes { Cluster, Item, Layout, arrange }
 
 fn span(start: Int, end: Int) -> Item { Item { start, end } }
+fn was_in(lane: Int, start: Int, end: Int) -> Item { Item { start, end, old_lane: lane } }
 fn lanes(layout: Layout) -> List<Size?> { layout.placements.map(placement => placement?.lane) }
 fn rooms(layout: Layout) -> List<Size?> { layout.placements.map(placement => placement?.room) }
 
@@ -74,6 +75,41 @@ test "widening stops at an item that starts later" {
   layout = arrange([span(0, 2), span(0, 2), span(1, 6), span(5, 12), span(8, 9)])
   expect lanes(layout) == [0, 1, 2, 0, 1]
   expect rooms(layout) == [0, 0, 0, 0, 1]
+}
+
+test "items keep their old lanes" {
+  expect lanes(arrange([was_in(2, 0, 9), was_in(0, 1, 9), was_in(1, 2, 9)])) == [2, 0, 1]
+}
+
+test "an old lane that's out of range is ignored" {
+  for lane in [-1, 1, Int.min_value(), Int.max_value()] {
+    expect lanes(arrange([was_in(lane, 0, 5), span(7, 9), span(7, 9)])) == [0, 0, 1]
+  }
+
+  expect lanes(arrange([was_in(2, 0, 9), span(1, 9), span(2, 9)], max_lanes: 2)) == [0, 1, none]
+}
+
+test "of two items that had the same lane, the first to start keeps it" {
+  expect lanes(arrange([was_in(1, 3, 9), was_in(1, 0, 5)])) == [0, 1]
+}
+
+test "a new item stays out of the lanes that others are coming back to" {
+  expect lanes(arrange([span(0, 9), was_in(0, 1, 9), was_in(1, 2, 9)])) == [2, 0, 1]
+
+  // It can use a lane that isn't wanted until it has ended.
+  expect lanes(arrange([span(0, 3), span(1, 9), was_in(0, 3, 9)])) == [0, 1, 0]
+}
+
+test "a new item that can't avoid the old lanes takes the one that's wanted last" {
+  expect lanes(arrange([span(0, 9), was_in(0, 1, 2), was_in(1, 3, 4)])) == [1, 0, 0]
+}
+
+test "of items that start together, a new one overflows first" {
+  expect lanes(arrange([span(0, 9), was_in(0, 0, 5)], max_lanes: 1)) == [none, 0]
+}
+
+test "an item that starts earlier can push an old one into overflow" {
+  expect lanes(arrange([span(0, 9), was_in(0, 1, 5)], max_lanes: 1)) == [0, none]
 }
 
 test "bad input is refused" {

@@ -8,12 +8,18 @@ type Start = Int where -6 <= it <= 18
 type Length = Int where 0 <= it <= 7
 type Gap = Int where 0 <= it <= 3
 type Limit = Int where 0 <= it <= 5
-type Drawn { start: Start, length: Length }
+type OldLane = Int where -1 <= it <= 4
+type Drawn { start: Start, length: Length, old_lane: OldLane? }
 
 type Case { items: List<Item>, gap: Int, limit: Int? }
 
 fn Case.new(drawn: [Drawn], gap: Int, limit: Limit?) -> Case {
-  items = drawn.map(d => Item { start: d.start, end: d.start + d.length })
+  items = drawn.map(d => Item {
+    start: d.start,
+    end: d.start + d.length,
+    old_lane: d.old_lane.map(lane => Int(lane)),
+  })
+
   Case { items, gap, limit: limit.map(lanes => Int(lanes)) }
 }
 
@@ -111,13 +117,82 @@ fn Case.check_widening(self, layout: Layout) {
   }
 }
 
+fn Case.check_old_lanes(self, layout: Layout) {
+  for index, item in @items {
+    old_lane = item.old_lane else continue
+    width = layout.clusters[layout.cluster_of[index]].width
+    if 0 <= old_lane < width and not @taken_at_start(layout, index).has(Size(old_lane)) {
+      expect layout.placements[index]?.lane == Size(old_lane)
+    }
+  }
+}
+
+// Returns the same items, each with its lane in this layout as its old lane.
+fn Case.after(self, layout: Layout) -> Case {
+  var next = copy self
+  for index, placement in layout.placements {
+    next.items[index].old_lane = placement.map(placed => Int(placed.lane))
+  }
+
+  next
+}
+
 fn Case.check(self) {
   layout = @layout()
   @check_clusters(layout)
   @check_lanes(layout)
   @check_widening(layout)
+  @check_old_lanes(layout)
+
+  // Passing the lanes back in moves nothing.
+  expect @after(layout).layout().placements == layout.placements
 }
 
 test "every layout follows the rules" (drawn: List<Drawn>, gap: Gap, limit: Limit?) {
   Case(drawn, gap, limit).check()
+}
+
+test "every layout of four items in a short day follows the rules" {
+  spans = [(0, 0), (0, 1), (0, 3), (1, 2), (1, 3), (2, 3)]
+  limit: Int? = each(none, 2)
+  var choices = List<Item>()
+  for (start, end) in spans {
+    choices.extend([
+      Item { start, end },
+      Item { start, end, old_lane: 0 },
+      Item { start, end, old_lane: 1 },
+    ])
+  }
+
+  // Each choice of items is tried in just one order.
+  for a in 0..choices.size {
+    for b in a..choices.size {
+      for c in b..choices.size {
+        for d in c..choices.size {
+          Case { items: [choices[c], choices[a], choices[d], choices[b]], gap: 0, limit }.check()
+        }
+      }
+    }
+  }
+}
+
+test "a new item moves no others if some lane is free all along it" (
+  drawn: List<Drawn>,
+  extra: Drawn,
+  gap: Gap,
+) {
+  first = Case(drawn, gap, none)
+  before = first.layout()
+  var second = first.after(before)
+  second.items.push(Item { start: extra.start, end: extra.start + extra.length })
+  after = second.layout()
+
+  added = drawn.size
+  in_its_way = first.indexes().filter(index => second.overlap(index, added))
+  lanes_in_its_way = Set.of(in_its_way.map(index => second.items[index].old_lane))
+  if lanes_in_its_way.size < after.clusters[after.cluster_of[added]].width {
+    for index in first.indexes() {
+      expect after.placements[index]?.lane == before.placements[index]?.lane
+    }
+  }
 }
