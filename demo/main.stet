@@ -1,0 +1,80 @@
+// Draws a morning's meetings three times: as planned, with one added, and on a narrow screen.
+
+import spanlanes { Item, Layout }
+
+const columns = 60
+const minutes_per_row = 15
+
+type Meeting { title: Text, when: Item }
+
+fn meeting(title: Str, hour: Int, minute: Int, length: Int) -> Meeting {
+  start = hour * 60 + minute
+  Meeting { title, when: Item { start, end: start + length } }
+}
+
+// Lays the meetings out, and has each one remember its lane for the next time.
+fn lay_out(edit meetings: [Meeting], max_lanes: Int? = none) -> Layout {
+  layout = spanlanes.arrange(meetings.map(meeting => meeting.when), max_lanes: max_lanes)
+  for index, placement in layout.placements { meetings[index].when.old_lane = placement?.lane }
+  layout
+}
+
+fn draw_row(meetings: [Meeting], layout: Layout, time: Int) -> Text {
+  var row = List.filled(columns, u8(' '))
+  for index, meeting in meetings {
+    placed = layout.placements[index] else continue
+    if not (meeting.when.start <= time < meeting.when.end) { continue }
+
+    left = columns * placed.lane / placed.width
+    right = columns * (placed.lane + 1 + placed.room) / placed.width - 1
+    inside = right - left - 2
+    cell = if time == meeting.when.start {
+      "+{" {meeting.title} ".pad_end(inside, '-').first_bytes(inside)}+"
+    } else if time + minutes_per_row >= meeting.when.end {
+      "|{"_".repeat(inside)}|"
+    } else {
+      "|{" ".repeat(inside)}|"
+    }
+
+    row[left..right].copy_from(cell.bytes)
+  }
+
+  "{(time / 60).zero_pad(2)}:{(time % 60).zero_pad(2)} {row.utf8_lossy()}".trim_end()
+}
+
+fn draw(heading: Str, meetings: [Meeting], layout: Layout) {
+  Console.print(heading)
+  for cluster in layout.clusters {
+    for time in cluster.start..cluster.end by minutes_per_row {
+      Console.print(draw_row(meetings, layout, time))
+    }
+
+    hidden = cluster.items.filter(index => layout.placements[index] is none)
+    if not hidden.is_empty() {
+      titles = hidden.map(index => meetings[index].title)
+      Console.print("      +{hidden.size} more: {titles.join(", ")}")
+    }
+  }
+
+  Console.print("")
+}
+
+fn main() {
+  var meetings: List<Meeting> = [
+    meeting("Workshop", 9, 0, 135),
+    meeting("Standup", 9, 0, 30),
+    meeting("Dentist", 9, 15, 45),
+    meeting("Review", 10, 15, 60),
+    meeting("Lunch", 11, 15, 45),
+  ]
+
+  planned = lay_out(edit meetings)
+  draw("As planned", meetings, planned)
+
+  meetings.push(meeting("Call", 8, 45, 45))
+  with_call = lay_out(edit meetings)
+  draw("With an early call, the others keep their lanes", meetings, with_call)
+
+  narrow = lay_out(edit meetings, max_lanes: 3)
+  draw("With only three lanes", meetings, narrow)
+}
