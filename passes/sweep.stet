@@ -16,14 +16,47 @@ pub fn old_lane_within(item: Item, width: Size) -> Size? {
   if item.old_lane is some(lane) and 0 <= lane < width { lane } else { none }
 }
 
+// Says whether the item, with the gap after it, takes up this moment.
+pub spec fn is_running(item: Item, gap: Int, moment: Int) -> Bool {
+  moment == item.start or item.start <= moment < item.end + gap
+}
+
+pub spec fn is_reach(reach: [Size]) -> Bool {
+  every turn in 0..reach.size { turn < reach[turn] <= reach.size }
+}
+
+// Says whether order has each of the numbers from 0 up to its size.
+pub spec fn is_order(order: [Size]) -> Bool {
+  order.all_distinct(index => index) and every turn in 0..order.size { order[turn] < order.size }
+}
+
 pub data Sweep {
   order: List<Size>,  // For each turn, the index of its item.
   reach: List<Size>,
 }
 
+pub spec fn is_sweep(items: [Item], gap: Int, order: [Size], reach: [Size]) -> Bool {
+  order.size == items.size
+    and reach.size == items.size
+    and is_order(order)
+    and is_reach(reach)
+    and every b in 0..items.size {
+      every a in 0..=b {
+        items[order[a]].start <= items[order[b]].start
+          and (b < reach[a]) == is_running(items[order[a]], gap, items[order[b]].start)
+      }
+    }
+}
+
 pub fn Sweep.new(items: [Item], gap: Int, lane_limit: Size) -> Sweep {
+  claim is_sweep(items, gap, result.order, result.reach)
+
   order = dealing_order(items, lane_limit)
   starts = order.map(index => items[index].start)
+  prove every index in order {
+    starts.is_partitioned(start => start < clear_from(items[index], gap))
+  }
+
   reach = order.map(index => {
     clear = clear_from(items[index], gap)
     Size(starts.partition_point(start => start < clear))
@@ -35,6 +68,11 @@ pub fn Sweep.new(items: [Item], gap: Int, lane_limit: Size) -> Sweep {
 // Of the items that start together, those with an old lane come first, so that a new one overflows
 // before they do. After that the longer come first, and then those that were given first.
 fn dealing_order(items: [Item], lane_limit: Size) -> List<Size> {
+  claim result.size == items.size and is_order(result)
+  claim every b in 0..items.size {
+    every a in 0..b { items[result[a]].start <= items[result[b]].start }
+  }
+
   var order = List.filled_by(items.size, index => Size(index))
   order.sort_by(index => {
     item = items[index]
