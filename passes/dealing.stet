@@ -1,6 +1,7 @@
 // Gives each turn a lane.
 
 import ./max_tree { MaxTree }
+import ./sweep { is_reach }
 
 // The value in Board.free_until of a lane that's taken. It's less than any turn.
 const taken = -1
@@ -17,23 +18,97 @@ type Board {
   holds: Heap<Hold>,  // One for each lane that's taken.
 }
 
+// Says whether an earlier turn is still in this lane.
+pub spec fn is_taken(reach: [Size], lanes: [Size?], turn: Int, lane: Int) -> Bool {
+  require turn <= lanes.size <= reach.size
+
+  any earlier in 0..turn {
+    lanes[earlier] is some(its) and its == lane and turn < reach[earlier]
+  }
+}
+
+// Says whether the first lanes.size turns were dealt by the rules.
+pub spec fn is_dealt(reach: [Size], widths: [Size], old_lanes: [Size?], lanes: [Size?]) -> Bool {
+  lanes.size <= reach.size
+    and widths.size == reach.size
+    and old_lanes.size == reach.size
+    and (every turn in 0..lanes.size {
+      if lanes[turn] is some(lane) {
+        lane < widths[turn] and not is_taken(reach, lanes, turn, lane)
+      }
+    })
+    and (every turn in 0..lanes.size {
+      if lanes[turn] is none {
+        every lane in 0..widths[turn] { is_taken(reach, lanes, turn, lane) }
+      }
+    })
+    and every turn in 0..lanes.size {
+      if old_lanes[turn] is some(lane) { lanes[turn] == lane or is_taken(reach, lanes, turn, lane) }
+    }
+}
+
 // Returns each turn's lane, which is below its width, or none if all of those lanes were taken.
 // Turns are in order of their starts, so a lane that's free at an item's turn is free all along it.
 // old_lanes has only those that are below their turn's width.
 pub fn deal(reach: [Size], widths: [Size], old_lanes: [Size?]) -> List<Size?> {
+  proved require is_reach(reach) and widths.size == reach.size and old_lanes.size == reach.size
+  proved require every turn in 0..reach.size {
+    if old_lanes[turn] is some(lane) { lane < widths[turn] }
+  }
+
+  claim result.size == reach.size and is_dealt(reach, widths, old_lanes, result)
+
   var lanes = List<Size?>(), board = Board(widths.max() else 0, old_lanes)
   for turn, until in reach {
+    invariant lanes.size == turn and is_dealt(reach, widths, old_lanes, lanes)
+    invariant board.is_valid() and every width in widths { width <= board.free_until.size }
+    invariant every earlier in 0..turn {
+      if lanes[earlier] is some(lane) and turn < reach[earlier] {
+        board.holds.items().has(Hold { until: reach[earlier], lane })
+      }
+    }
+
+    invariant every hold in board.holds.items() {
+      any earlier in 0..turn { lanes[earlier] == hold.lane and reach[earlier] == hold.until }
+    }
+
     board.release_ended(turn)
     if old_lanes[turn] is some(lane) { board.stop_saving(lane) }
+    prove every lane in 0..widths[turn] {
+      board.is_held(lane) == is_taken(reach, lanes, turn, lane)
+    }
+
     chosen = board.choose(old_lanes[turn], widths[turn], until)
     if chosen is some(lane) { board.hold(lane, until) }
+    spec before = lanes
     lanes.push(chosen)
+    prove every at in 0..=turn {
+      every lane in 0..widths[at] {
+        is_taken(reach, lanes, at, lane) == is_taken(reach, before, at, lane)
+      }
+    }
   }
 
   lanes
 }
 
+spec fn Board.is_held(self, lane: Int) -> Bool {
+  any hold in @holds.items() { hold.lane == lane }
+}
+
+spec fn Board.is_valid(self) -> Bool {
+  is_heap(@holds.items(), ends_sooner)
+    and @holds.items().all_distinct(hold => hold.lane)
+    and (every hold in @holds.items() { hold.lane < @free_until.size })
+    and every lane in 0..@free_until.size {
+      @free_until.values()[lane] >= taken
+        and (@free_until.values()[lane] == taken) == @is_held(lane)
+    }
+}
+
 fn Board.new(lane_count: Size, old_lanes: [Size?]) -> Board {
+  claim result.is_valid() and result.holds.size == 0 and result.free_until.size == lane_count
+
   var returning = List.filled(lane_count, List<Size>())
   for turn, old_lane in reverse old_lanes {
     if old_lane is some(lane) { returning[lane].push(turn) }
@@ -47,7 +122,13 @@ fn Board.new(lane_count: Size, old_lanes: [Size?]) -> Board {
     holds: Heap(),
   }
 
-  for lane in 0..lane_count { board.mark_free(lane) }
+  for lane in 0..lane_count {
+    invariant board.holds.size == 0 and board.free_until.size == lane_count
+    invariant every done in 0..lane { board.free_until.values()[done] >= 0 }
+
+    board.mark_free(lane)
+  }
+
   board
 }
 
@@ -58,7 +139,20 @@ fn Board.mark_free(edit self, lane: Size) {
 }
 
 fn Board.release_ended(edit self, turn: Size) {
+  proved require @is_valid()
+  claim @is_valid() and @free_until.size == old @free_until.size
+  claim every hold in @holds.items() { hold.until > turn and (old @holds).items().has(hold) }
+  claim every hold in (old @holds).items() { hold.until <= turn or @holds.items().has(hold) }
+
   while @holds.peek() is some(hold) and hold.until <= turn {
+    invariant @is_valid() and @free_until.size == old @free_until.size
+    invariant every kept in @holds.items() { (old @holds).items().has(kept) }
+    invariant every first in (old @holds).items() {
+      first.until <= turn or @holds.items().has(first)
+    }
+
+    decreases @holds.size
+
     @mark_free(hold.lane)
     @holds.pop(ends_sooner)
   }
@@ -66,6 +160,9 @@ fn Board.release_ended(edit self, turn: Size) {
 
 // Notes that the turn has come for the soonest item that had this lane.
 fn Board.stop_saving(edit self, lane: Size) {
+  proved require @is_valid()
+  claim @is_valid() and @free_until.size == old @free_until.size and identical(@holds, old @holds)
+
   _ = @returning[lane].pop()
   if @is_free(lane) { @mark_free(lane) }
 }
@@ -74,6 +171,15 @@ fn Board.stop_saving(edit self, lane: Size) {
 // back to before `until`, so that one new item doesn't shift all those after it. If something comes
 // back to every free lane, it returns the one where that happens last.
 fn Board.choose(self, old_lane: Size?, width: Size, until: Size) -> Size? {
+  proved require @is_valid() and width <= @free_until.size
+  proved require if old_lane is some(lane) { lane < width }
+  claim if result is some(lane) { lane < width and not @is_held(lane) }
+  claim if result is none {
+    every lane in 0..width { @is_held(lane) }
+  }
+
+  claim if old_lane is some(lane) { result == lane or @is_held(lane) }
+
   if old_lane is some(lane) and @is_free(lane) { return lane }
 
   longest = try @free_until.largest(width)
@@ -81,6 +187,10 @@ fn Board.choose(self, old_lane: Size?, width: Size, until: Size) -> Size? {
 }
 
 fn Board.hold(edit self, lane: Size, until: Size) {
+  proved require @is_valid() and not @is_held(lane)
+  claim @is_valid() and @free_until.size == old @free_until.size
+  claim is_permutation(@holds.items(), (old @holds).items() + [Hold { until, lane }])
+
   @free_until.set(lane, taken)
   @holds.push(Hold { until, lane }, ends_sooner)
 }

@@ -4,21 +4,95 @@
 // toward the lower lanes, so two items never widen into the same space.
 
 import ./max_tree { MaxTree }
+import ./sweep { is_reach }
+
+pub spec fn turns_overlap(reach: [Size], a: Int, b: Int) -> Bool {
+  require 0 <= a < reach.size and 0 <= b < reach.size
+
+  a < reach[b] and b < reach[a]
+}
+
+// Says whether each lane is below its turn's bound, and no two turns in a lane overlap.
+pub spec fn is_packed(reach: [Size], bounds: [Size], lanes: [Size?]) -> Bool {
+  is_reach(reach)
+    and bounds.size == reach.size
+    and lanes.size == reach.size
+    and (every turn in 0..lanes.size {
+      if lanes[turn] is some(lane) { lane < bounds[turn] }
+    })
+    and every b in 0..lanes.size {
+      every a in 0..b {
+        if lanes[a] is not none and lanes[a] == lanes[b] { reach[a] <= b }
+      }
+    }
+}
+
+// Says whether stop is the first lane above this turn's that holds one of the turns in from..to
+// that it overlaps, or else is the bound.
+pub spec fn is_stop(
+  reach: [Size],
+  lanes: [Size?],
+  turn: Int,
+  from: Int,
+  to: Int,
+  bound: Int,
+  stop: Int,
+) -> Bool {
+  require lanes.size == reach.size and 0 <= turn < reach.size and 0 <= from and to <= reach.size
+
+  lane = lanes[turn] else return true
+  lane < stop <= bound
+    and (every other in from..to {
+      if lanes[other] is some(its) and lane < its and turns_overlap(reach, turn, other) {
+        stop <= its
+      }
+    })
+    and (stop == bound or any other in from..to {
+      lanes[other] is some(its) and its == stop and turns_overlap(reach, turn, other)
+    })
+}
 
 // Returns, for each turn that has a lane, the first higher lane that it can't widen into. That's
 // the nearest one with an item that overlaps it, or else its width.
 pub fn find_stops(reach: [Size], widths: [Size], lanes: [Size?]) -> List<Size> {
+  proved require is_packed(reach, widths, lanes)
+  claim result.size == lanes.size
+  claim every turn in 0..lanes.size {
+    is_stop(reach, lanes, turn, 0, lanes.size, widths[turn], result[turn])
+  }
+
   stops = stop_at_earlier(reach, widths, lanes)
   stop_at_later(reach, stops, lanes)
 }
 
 // Lowers each turn's bound to the nearest lane that holds an earlier turn that it overlaps.
 fn stop_at_earlier(reach: [Size], bounds: [Size], lanes: [Size?]) -> List<Size> {
+  proved require is_packed(reach, bounds, lanes)
+  claim result.size == lanes.size
+  claim every turn in 0..lanes.size {
+    is_stop(reach, lanes, turn, 0, turn, bounds[turn], result[turn])
+  }
+
   var stops = copy bounds
 
   // For each lane, the reach of the last turn in it so far.
   var reaches = MaxTree.filled(lane_count(bounds), 0)
   for turn, placed in lanes {
+    invariant stops.size == lanes.size and every bound in bounds { bound <= reaches.size }
+    invariant every done in 0..turn {
+      is_stop(reach, lanes, done, 0, done, bounds[done], stops[done])
+    }
+
+    invariant every done in 0..turn {
+      if lanes[done] is some(its) { reach[done] <= reaches.values()[its] }
+    }
+
+    invariant every at in 0..reaches.size {
+      reaches.values()[at] == 0 or any done in 0..turn {
+        lanes[done] is some(its) and its == at and reach[done] == reaches.values()[at]
+      }
+    }
+
     lane = placed else continue
     stops[turn] = reaches.first_at_least(lane + 1, bounds[turn], turn + 1) else bounds[turn]
     reaches.set(lane, reach[turn])
@@ -29,11 +103,32 @@ fn stop_at_earlier(reach: [Size], bounds: [Size], lanes: [Size?]) -> List<Size> 
 
 // Lowers each turn's bound to the nearest lane that holds a later turn that it overlaps.
 fn stop_at_later(reach: [Size], bounds: [Size], lanes: [Size?]) -> List<Size> {
+  proved require is_packed(reach, bounds, lanes)
+  claim result.size == lanes.size
+  claim every turn in 0..lanes.size {
+    is_stop(reach, lanes, turn, turn + 1, lanes.size, bounds[turn], result[turn])
+  }
+
   var stops = copy bounds
 
   // For each lane, the next turn in it. They're negated, since the tree looks for large numbers.
   var next_turns = MaxTree.filled(lane_count(bounds), -lanes.size)
   for turn, placed in reverse lanes {
+    invariant stops.size == lanes.size and every bound in bounds { bound <= next_turns.size }
+    invariant every done in turn..lanes.size {
+      is_stop(reach, lanes, done, done + 1, lanes.size, bounds[done], stops[done])
+    }
+
+    invariant every done in turn..lanes.size {
+      if lanes[done] is some(its) { -done <= next_turns.values()[its] }
+    }
+
+    invariant every at in 0..next_turns.size {
+      next_turns.values()[at] == -lanes.size or any done in turn..lanes.size {
+        lanes[done] is some(its) and its == at and -done == next_turns.values()[at]
+      }
+    }
+
     lane = placed else continue
     last_overlapped = reach[turn] - 1
     stops[turn] =
