@@ -2,10 +2,12 @@
 
 pub module
 
-import ./passes/clustering { Clustering }
-import ./passes/dealing { deal }
-import ./passes/sweep { Sweep, old_lane_within }
-import ./passes/widening { find_stops }
+part rules, proofs/layout
+
+import ./passes/clustering { Clustering, are_peaks, is_split }
+import ./passes/dealing { deal, is_dealt, is_taken }
+import ./passes/sweep { Sweep, is_order, is_running, is_sweep, old_lane_within }
+import ./passes/widening { find_stops, is_packed, is_stop, turns_overlap }
 
 pub type Item = sweep.Item
 
@@ -50,6 +52,13 @@ Problem is Shown {
 // one item's end to the next one's start in the same lane. An item overflows if max_lanes lanes are
 // all taken when it starts.
 pub fn arrange(items: [Item], gap: Int = 0, max_lanes: Int? = none) -> Layout fails Problem {
+  claim fails == (gap < 0 or (max_lanes else 0) < 0 or any item in items { item.end < item.start })
+  claim if succeeds { is_well_formed(items, result) }
+  claim if succeeds { lists_unplaced(result.placements, result.overflow) }
+  claim if succeeds { has_no_collision(items, gap, result) }
+  claim if succeeds { widens_fully(items, gap, result) }
+  claim if succeeds { keeps_old_lanes(items, gap, result) }
+
   if gap < 0 { fail :negative_gap }
   if max_lanes is some(limit) and limit < 0 { fail :negative_max_lanes }
   if items.find_where(item => item.end < item.start) is some(index) {
@@ -60,8 +69,8 @@ pub fn arrange(items: [Item], gap: Int = 0, max_lanes: Int? = none) -> Layout fa
   lane_limit = Size(min(max_lanes else items.size, items.size))
   Sweep { order, reach } = Sweep(items, gap, lane_limit)
   clustering = Clustering(reach)
-  widths: List<Size> =
-    clustering.cluster_of.map(number => min(clustering.peaks[number], lane_limit))
+  clusters = describe_clusters(items, order, clustering, lane_limit)
+  widths = clustering.cluster_of.map(number => clusters[number].width)
   old_lanes = List.filled_by(order.size, turn => old_lane_within(items[order[turn]], widths[turn]))
   lanes = deal(reach, widths, old_lanes)
   stops = find_stops(reach, widths, lanes)
@@ -72,17 +81,29 @@ pub fn arrange(items: [Item], gap: Int = 0, max_lanes: Int? = none) -> Layout fa
     some(Placement { lane, room: stops[turn] - lane - 1, width: widths[turn] })
   })
 
-  Layout {
+  layout = Layout {
     placements,
     overflow: unplaced(placements),
-    clusters: describe_clusters(items, order, clustering, widths),
+    clusters,
     cluster_of: turn_of.map(turn => clustering.cluster_of[turn]),
   }
+
+  spec passes = Passes { order, turn_of, reach, widths, old_lanes, lanes, stops }
+  prove is_well_formed(items, layout)
+  prove is_assembled(items, gap, passes, layout)
+  proof no_collision(items, gap, passes, layout)
+  proof full_widening(items, gap, passes, layout)
+  proof old_lanes_kept(items, gap, passes, layout)
+  layout
 }
 
 fn unplaced(placements: [Placement?]) -> List<Size> {
+  claim lists_unplaced(placements, result)
+
   var indexes = List<Size>()
   for index, placement in placements {
+    invariant lists_unplaced(placements[..index], indexes)
+
     if placement is none { indexes.push(index) }
   }
 
@@ -90,8 +111,17 @@ fn unplaced(placements: [Placement?]) -> List<Size> {
 }
 
 fn turns_by_item(order: [Size]) -> List<Size> {
+  proved require is_order(order)
+  claim is_inverse(order, result)
+
+  proof pigeonhole_in_range(order, index => index, 0, order.size)
   var turn_of = List.filled(order.size, Size(0))
-  for turn, index in order { turn_of[index] = turn }
+  for turn, index in order {
+    invariant turn_of.size == order.size and every done in 0..turn { turn_of[order[done]] == done }
+
+    turn_of[index] = turn
+  }
+
   turn_of
 }
 
@@ -99,15 +129,37 @@ fn describe_clusters(
   items: [Item],
   order: [Size],
   clustering: Clustering,
-  widths: [Size],
+  lane_limit: Size,
 ) -> List<Cluster> {
+  proved require clustering.cluster_of.size == order.size
+  proved require clustering.peaks.size
+    == (if clustering.cluster_of.last() is some(last) { last + 1 } else { 0 })
+  claim result.size == clustering.peaks.size
+  claim every number in 0..result.size {
+    result[number].lanes_needed == clustering.peaks[number]
+      and result[number].width == min(clustering.peaks[number], lane_limit)
+  }
+
   var clusters = List<Cluster>()
   for turn, index in order {
+    invariant clusters.size <= clustering.peaks.size
+    invariant turn == 0 or clustering.cluster_of[turn - 1] < clusters.size
+    invariant every done in 0..clusters.size {
+      clusters[done].lanes_needed == clustering.peaks[done]
+        and clusters[done].width == min(clustering.peaks[done], lane_limit)
+    }
+
     Item { start, end, .. } = items[index]
     number = clustering.cluster_of[turn]
     if number == clusters.size {
       lanes_needed = clustering.peaks[number]
-      clusters.push(Cluster { start, end, width: widths[turn], lanes_needed, items: [] })
+      clusters.push(Cluster {
+        start,
+        end,
+        width: min(lanes_needed, lane_limit),
+        lanes_needed,
+        items: [],
+      })
     }
 
     edit cluster = clusters[number]

@@ -1,0 +1,100 @@
+// Carries what each pass proves about turns over to the caller's items and times.
+
+part of spanlanes
+
+// What arrange works out on its way to a layout.
+spec data Passes {
+  order: List<Size>,
+  turn_of: List<Size>,
+  reach: List<Size>,
+  widths: List<Size>,
+  old_lanes: List<Size?>,
+  lanes: List<Size?>,
+  stops: List<Size>,
+}
+
+spec fn is_inverse(order: [Size], turn_of: [Size]) -> Bool {
+  turn_of.size == order.size
+    and (every turn in 0..order.size { order[turn] < order.size and turn_of[order[turn]] == turn })
+    and every index in 0..order.size {
+      turn_of[index] < order.size and order[turn_of[index]] == index
+    }
+}
+
+// Says that each pass did its job, and that the layout has their answers.
+spec fn is_assembled(items: [Item], gap: Int, passes: Passes, layout: Layout) -> Bool {
+  Passes { order, turn_of, reach, widths, old_lanes, lanes, stops } = passes
+  is_well_formed(items, layout)
+    and is_sweep(items, gap, order, reach)
+    and is_inverse(order, turn_of)
+    and lanes.size == items.size
+    and stops.size == items.size
+    and is_dealt(reach, widths, old_lanes, lanes)
+    and (every turn in 0..items.size {
+      is_stop(reach, lanes, turn, 0, items.size, widths[turn], stops[turn])
+    })
+    and (every index in 0..items.size {
+      widths[turn_of[index]] == layout.clusters[layout.cluster_of[index]].width
+    })
+    and (every index in 0..items.size {
+      if items[index].old_lane is some(lane) and 0 <= lane < widths[turn_of[index]] {
+        old_lanes[turn_of[index]] is some(its) and its == lane
+      }
+    })
+    and every index in 0..items.size {
+      if layout.placements[index] is some(placed) {
+        lanes[turn_of[index]] == placed.lane
+          and stops[turn_of[index]] == placed.lane + placed.room + 1
+      } else {
+        lanes[turn_of[index]] is none
+      }
+    }
+}
+
+proof fn no_collision(items: [Item], gap: Int, passes: Passes, layout: Layout) {
+  require is_assembled(items, gap, passes, layout)
+  claim has_no_collision(items, gap, layout)
+
+  prove every a in 0..items.size {
+    every b in 0..items.size {
+      turns_overlap(passes.reach, passes.turn_of[a], passes.turn_of[b])
+        == overlap(items[a], items[b], gap)
+    }
+  }
+}
+
+proof fn full_widening(items: [Item], gap: Int, passes: Passes, layout: Layout) {
+  require is_assembled(items, gap, passes, layout)
+  claim widens_fully(items, gap, layout)
+
+  prove every a in 0..items.size {
+    every b in 0..items.size {
+      turns_overlap(passes.reach, a, b)
+        == overlap(items[passes.order[a]], items[passes.order[b]], gap)
+    }
+  }
+}
+
+proof fn same_taken(items: [Item], gap: Int, passes: Passes, layout: Layout, index: Int) {
+  require is_assembled(items, gap, passes, layout), 0 <= index < items.size
+  claim every lane in 0..passes.widths[passes.turn_of[index]] {
+    if is_taken(passes.reach, passes.lanes, passes.turn_of[index], lane) {
+      finds_taken(items, gap, layout, index, lane)
+    }
+  }
+}
+
+proof fn old_lanes_kept(items: [Item], gap: Int, passes: Passes, layout: Layout) {
+  require is_assembled(items, gap, passes, layout)
+  claim keeps_old_lanes(items, gap, layout)
+
+  prove every index in 0..items.size {
+    every lane in 0..passes.widths[passes.turn_of[index]] {
+      if is_taken(passes.reach, passes.lanes, passes.turn_of[index], lane) {
+        finds_taken(items, gap, layout, index, lane)
+      }
+    }
+  } by {
+    same_taken(items, gap, passes, layout, index)
+  }
+}

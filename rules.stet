@@ -1,0 +1,84 @@
+// The rules that every layout is proved to follow, in terms of the caller's items and times.
+
+part of spanlanes
+
+// Says whether two items are closer than the gap, so that they can't share a lane.
+pub spec fn overlap(a: Item, b: Item, gap: Int) -> Bool {
+  is_running(a, gap, b.start) or is_running(b, gap, a.start)
+}
+
+// Each item has a placement or none, and a cluster. A placement fits in its cluster's width.
+pub spec fn is_well_formed(items: [Item], layout: Layout) -> Bool {
+  layout.placements.size == items.size
+    and layout.cluster_of.size == items.size
+    and (every index in 0..items.size { layout.cluster_of[index] < layout.clusters.size })
+    and every index in 0..items.size {
+      if layout.placements[index] is some(placed) {
+        placed.lane + placed.room < placed.width
+          and placed.width == layout.clusters[layout.cluster_of[index]].width
+      }
+    }
+}
+
+// The overflow has each item that has no placement, once, and no others.
+pub spec fn lists_unplaced(placements: [Placement?], overflow: [Size]) -> Bool {
+  (every at in 1..overflow.size { overflow[at - 1] < overflow[at] })
+    and (every index in overflow { index < placements.size and placements[index] is none })
+    and every index in 0..placements.size { placements[index] is not none or overflow.has(index) }
+}
+
+// Two items that overlap have no lane in common, even when both are fully widened.
+pub spec fn has_no_collision(items: [Item], gap: Int, layout: Layout) -> Bool {
+  require is_well_formed(items, layout)
+
+  every a in 0..items.size {
+    every b in 0..items.size {
+      if a != b
+          and overlap(items[a], items[b], gap)
+          and layout.placements[a] is some(first)
+          and layout.placements[b] is some(second) {
+        first.lane + first.room < second.lane or second.lane + second.room < first.lane
+      }
+    }
+  }
+}
+
+// The lane after each item's room is past its cluster's edge, or has an item that it overlaps.
+pub spec fn widens_fully(items: [Item], gap: Int, layout: Layout) -> Bool {
+  require is_well_formed(items, layout)
+
+  every index in 0..items.size {
+    if layout.placements[index] is some(placed) and placed.lane + placed.room + 1 < placed.width {
+      any other in 0..items.size {
+        layout.placements[other] is some(blocker)
+          and blocker.lane == placed.lane + placed.room + 1
+          and overlap(items[index], items[other], gap)
+      }
+    }
+  }
+}
+
+// Says whether another item is running in this lane when the item at index starts.
+pub spec fn finds_taken(items: [Item], gap: Int, layout: Layout, index: Int, lane: Int) -> Bool {
+  require layout.placements.size == items.size and 0 <= index < items.size
+
+  any other in 0..items.size {
+    other != index
+      and layout.placements[other] is some(placed)
+      and placed.lane == lane
+      and is_running(items[other], gap, items[index].start)
+  }
+}
+
+// An item is in its old lane, unless that's outside its cluster's width or taken when it starts.
+pub spec fn keeps_old_lanes(items: [Item], gap: Int, layout: Layout) -> Bool {
+  require is_well_formed(items, layout)
+
+  every index in 0..items.size {
+    if items[index].old_lane is some(lane)
+        and 0 <= lane < layout.clusters[layout.cluster_of[index]].width {
+      (layout.placements[index] is some(placed) and placed.lane == lane)
+        or finds_taken(items, gap, layout, index, lane)
+    }
+  }
+}
