@@ -82,3 +82,68 @@ pub spec fn keeps_old_lanes(items: [Item], gap: Int, layout: Layout) -> Bool {
     }
   }
 }
+
+// Items that overlap share a cluster. And a cluster has no break in it: if one of its items starts
+// before another, then some item that started before the second is still running at its start.
+pub spec fn clusters_are_linked(items: [Item], gap: Int, layout: Layout) -> Bool {
+  require is_well_formed(items, layout)
+
+  every a in 0..items.size {
+    every b in 0..items.size {
+      if layout.cluster_of[a] != layout.cluster_of[b] {
+        not overlap(items[a], items[b], gap)
+      } else {
+        items[b].start <= items[a].start or any link in items {
+          link.start < items[b].start and is_running(link, gap, items[b].start)
+        }
+      }
+    }
+  }
+}
+
+pub spec fn count_running(items: [Item], gap: Int, moment: Int) -> Int {
+  items.count(item => is_running(item, gap, moment))
+}
+
+// A cluster's lanes_needed is the most items that run at any moment when one of its own does.
+pub spec fn needs_are_exact(items: [Item], gap: Int, layout: Layout) -> Bool {
+  require is_well_formed(items, layout)
+
+  (every index in 0..items.size {
+    every moment: Int {
+      if is_running(items[index], gap, moment) {
+        count_running(items, gap, moment) <= layout.clusters[layout.cluster_of[index]].lanes_needed
+      }
+    }
+  })
+    and every number in 0..layout.clusters.size {
+      any index in 0..items.size {
+        layout.cluster_of[index] == number
+          and count_running(items, gap, items[index].start) == layout.clusters[number].lanes_needed
+      }
+    }
+}
+
+// A cluster's width is what it needs, or the limit if that's less.
+pub spec fn widths_are_least(max_lanes: Int?, layout: Layout) -> Bool {
+  every cluster in layout.clusters {
+    cluster.width == min(cluster.lanes_needed, max_lanes else cluster.lanes_needed)
+  }
+}
+
+// An item overflows only if there's a limit, and it finds each of those lanes taken when it starts.
+pub spec fn overflows_only_when_full(
+  items: [Item],
+  gap: Int,
+  max_lanes: Int?,
+  layout: Layout,
+) -> Bool {
+  require is_well_formed(items, layout)
+
+  every index in 0..items.size {
+    if layout.placements[index] is none {
+      max_lanes is some(limit)
+        and every lane in 0..limit { finds_taken(items, gap, layout, index, lane) }
+    }
+  }
+}

@@ -2,9 +2,9 @@
 
 pub module
 
-part rules, proofs/layout
+part rules, proofs/clusters, proofs/layout
 
-import ./passes/clustering { Clustering, are_peaks, is_split }
+import ./passes/clustering { Clustering, are_peaks, is_split, running_at }
 import ./passes/dealing { deal, is_dealt, is_taken }
 import ./passes/sweep { Sweep, is_order, is_running, is_sweep, old_lane_within }
 import ./passes/widening { find_stops, is_packed, is_stop, turns_overlap }
@@ -58,6 +58,12 @@ pub fn arrange(items: [Item], gap: Int = 0, max_lanes: Int? = none) -> Layout fa
   claim if succeeds { has_no_collision(items, gap, result) }
   claim if succeeds { widens_fully(items, gap, result) }
   claim if succeeds { keeps_old_lanes(items, gap, result) }
+  claim if succeeds { clusters_are_linked(items, gap, result) }
+  claim if succeeds {
+    needs_are_exact(items, gap, result) and widths_are_least(max_lanes, result)
+  }
+
+  claim if succeeds { overflows_only_when_full(items, gap, max_lanes, result) }
 
   if gap < 0 { fail :negative_gap }
   if max_lanes is some(limit) and limit < 0 { fail :negative_max_lanes }
@@ -94,6 +100,12 @@ pub fn arrange(items: [Item], gap: Int = 0, max_lanes: Int? = none) -> Layout fa
   proof no_collision(items, gap, passes, layout)
   proof full_widening(items, gap, passes, layout)
   proof old_lanes_kept(items, gap, passes, layout)
+  prove has_clusters(items, gap, passes, clustering, layout)
+  proof linked_clusters(items, gap, passes, clustering, layout)
+  proof exact_needs(items, gap, passes, clustering, layout)
+  prove every peak in clustering.peaks { peak <= items.size }
+  prove widths_are_least(max_lanes, layout)
+  proof overflow_is_forced(items, gap, max_lanes, passes, clustering, layout)
   layout
 }
 

@@ -27,7 +27,9 @@ pub spec fn is_reach(reach: [Size]) -> Bool {
 
 // Says whether order has each of the numbers from 0 up to its size.
 pub spec fn is_order(order: [Size]) -> Bool {
-  order.all_distinct(index => index) and every turn in 0..order.size { order[turn] < order.size }
+  is_permutation(order.map(index => Int(index)), range_list(0, order.size))
+    and order.all_distinct(index => index)
+    and every turn in 0..order.size { order[turn] < order.size }
 }
 
 pub data Sweep {
@@ -74,11 +76,14 @@ fn dealing_order(items: [Item], lane_limit: Size) -> List<Size> {
   }
 
   var order = List.filled_by(items.size, index => Size(index))
+  spec unsorted = order
+  prove unsorted.map(index => Int(index)) == range_list(0, items.size)
   order.sort_by(index => {
     item = items[index]
     (item.start, old_lane_within(item, lane_limit) is none, -i128(item.end))
   })
 
+  proof permutation_map(order, unsorted, index => Int(index))
   order
 }
 
