@@ -147,3 +147,18 @@ pub spec fn overflows_only_when_full(
     }
   }
 }
+
+// Each lane of a cluster's width has one of its items.
+pub spec fn uses_every_lane(items: [Item], layout: Layout) -> Bool {
+  require is_well_formed(items, layout)
+
+  every number in 0..layout.clusters.size {
+    every lane in 0..layout.clusters[number].width {
+      any index in 0..items.size {
+        layout.cluster_of[index] == number
+          and layout.placements[index] is some(placed)
+          and placed.lane == lane
+      }
+    }
+  }
+}

@@ -2,7 +2,7 @@
 
 pub module
 
-part rules, proofs/clusters, proofs/layout
+part rules, proofs/clusters, proofs/layout, proofs/used
 
 import ./passes/clustering { Clustering, are_peaks, is_split, running_at }
 import ./passes/dealing { deal, is_dealt, is_taken }
@@ -63,6 +63,7 @@ pub fn arrange(items: [Item], gap: Int = 0, max_lanes: Int? = none) -> Layout fa
     needs_are_exact(items, gap, result) and widths_are_least(max_lanes, result)
   }
 
+  claim if succeeds { uses_every_lane(items, result) }
   claim if succeeds { overflows_only_when_full(items, gap, max_lanes, result) }
 
   if gap < 0 { fail :negative_gap }
@@ -105,6 +106,7 @@ pub fn arrange(items: [Item], gap: Int = 0, max_lanes: Int? = none) -> Layout fa
   proof exact_needs(items, gap, passes, clustering, layout)
   prove every peak in clustering.peaks { peak <= items.size }
   prove widths_are_least(max_lanes, layout)
+  proof every_lane_used(items, gap, passes, clustering, layout)
   proof overflow_is_forced(items, gap, max_lanes, passes, clustering, layout)
   layout
 }
