@@ -97,15 +97,11 @@ pub fn arrange(items: [Item], gap: Int = 0, max_lanes: Int? = none) -> Layout fa
 
   spec passes = Passes { order, turn_of, reach, widths, old_lanes, lanes, stops }
   prove is_well_formed(items, layout)
-  prove is_assembled(items, gap, passes, layout)
   proof no_collision(items, gap, passes, layout)
   proof full_widening(items, gap, passes, layout)
   proof old_lanes_kept(items, gap, passes, layout)
-  prove has_clusters(items, gap, passes, clustering, layout)
   proof linked_clusters(items, gap, passes, clustering, layout)
   proof exact_needs(items, gap, passes, clustering, layout)
-  prove every peak in clustering.peaks { peak <= items.size }
-  prove widths_are_least(max_lanes, layout)
   proof every_lane_used(items, gap, passes, clustering, layout)
   proof overflow_is_forced(items, gap, max_lanes, passes, clustering, layout)
   layout
@@ -116,8 +112,6 @@ fn unplaced(placements: [Placement?]) -> List<Size> {
 
   var indexes = List<Size>()
   for index, placement in placements {
-    invariant lists_unplaced(placements[..index], indexes)
-
     if placement is none { indexes.push(index) }
   }
 
@@ -128,13 +122,8 @@ fn turns_by_item(order: [Size]) -> List<Size> {
   proved require is_order(order)
   claim is_inverse(order, result)
 
-  proof pigeonhole_in_range(order, index => index, 0, order.size)
   var turn_of = List.filled(order.size, Size(0))
-  for turn, index in order {
-    invariant turn_of.size == order.size and every done in 0..turn { turn_of[order[done]] == done }
-
-    turn_of[index] = turn
-  }
+  for turn, index in order { turn_of[index] = turn }
 
   turn_of
 }
@@ -156,13 +145,6 @@ fn describe_clusters(
 
   var clusters = List<Cluster>()
   for turn, index in order {
-    invariant clusters.size <= clustering.peaks.size
-    invariant turn == 0 or clustering.cluster_of[turn - 1] < clusters.size
-    invariant every done in 0..clusters.size {
-      clusters[done].lanes_needed == clustering.peaks[done]
-        and clusters[done].width == min(clustering.peaks[done], lane_limit)
-    }
-
     Item { start, end, .. } = items[index]
     number = clustering.cluster_of[turn]
     if number == clusters.size {

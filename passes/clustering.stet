@@ -66,11 +66,9 @@ pub fn Clustering.new(reach: [Size]) -> Clustering {
     invariant running == reach[..turn].count(r => r >= turn)
     invariant every at in 0..=reach.size { ending[at] == reach[..turn].count(r => r == at) }
     invariant is_split(reach, cluster_of, peaks.size)
-    invariant are_peaks(reach, cluster_of, peaks)
 
     proof count_splits(reach[..turn], turn)
     running -= ending[turn]
-    prove running == reach[..turn].count(r => r > turn)
     prove (running == 0) == every earlier in 0..turn { reach[earlier] <= turn }
     if running == 0 { peaks.push(0) }
     running += 1

@@ -61,7 +61,6 @@ pub fn deal(reach: [Size], widths: [Size], old_lanes: [Size?]) -> List<Size?> {
   var lanes = List<Size?>(), board = Board(widths.max() else 0, old_lanes)
   for turn, until in reach {
     invariant lanes.size == turn and is_dealt(reach, widths, old_lanes, lanes)
-    invariant board.is_valid() and every width in widths { width <= board.free_until.size }
     invariant every earlier in 0..turn {
       if lanes[earlier] is some(lane) and turn < reach[earlier] {
         board.holds.items().has(Hold { until: reach[earlier], lane })
@@ -80,13 +79,7 @@ pub fn deal(reach: [Size], widths: [Size], old_lanes: [Size?]) -> List<Size?> {
 
     chosen = board.choose(old_lanes[turn], widths[turn], until)
     if chosen is some(lane) { board.hold(lane, until) }
-    spec before = lanes
     lanes.push(chosen)
-    prove every at in 0..=turn {
-      every lane in 0..widths[at] {
-        is_taken(reach, lanes, at, lane) == is_taken(reach, before, at, lane)
-      }
-    }
   }
 
   lanes
@@ -123,7 +116,6 @@ fn Board.new(lane_count: Size, old_lanes: [Size?]) -> Board {
   }
 
   for lane in 0..lane_count {
-    invariant board.holds.size == 0 and board.free_until.size == lane_count
     invariant every done in 0..lane { board.free_until.values()[done] >= 0 }
 
     board.mark_free(lane)

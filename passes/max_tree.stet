@@ -33,7 +33,6 @@ pub fn MaxTree.set(edit self, at: Size, value: Int) {
   var node = @size + at
   @nodes[node] = value
   while node > 1 {
-    invariant 1 <= node < 2 * @size and @nodes.size == 2 * @size
     invariant every leaf in @size..2 * @size {
       @nodes[leaf] == if leaf == @size + at { value } else { (old @nodes)[leaf] }
     }

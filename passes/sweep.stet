@@ -83,7 +83,6 @@ fn dealing_order(items: [Item], lane_limit: Size) -> List<Size> {
     (item.start, old_lane_within(item, lane_limit) is none, -i128(item.end))
   })
 
-  proof permutation_map(order, unsorted, index => Int(index))
   order
 }
 

@@ -78,11 +78,6 @@ fn stop_at_earlier(reach: [Size], bounds: [Size], lanes: [Size?]) -> List<Size> 
   // For each lane, the reach of the last turn in it so far.
   var reaches = MaxTree.filled(lane_count(bounds), 0)
   for turn, placed in lanes {
-    invariant stops.size == lanes.size and every bound in bounds { bound <= reaches.size }
-    invariant every done in 0..turn {
-      is_stop(reach, lanes, done, 0, done, bounds[done], stops[done])
-    }
-
     invariant every done in 0..turn {
       if lanes[done] is some(its) { reach[done] <= reaches.values()[its] }
     }
@@ -114,11 +109,6 @@ fn stop_at_later(reach: [Size], bounds: [Size], lanes: [Size?]) -> List<Size> {
   // For each lane, the next turn in it. They're negated, since the tree looks for large numbers.
   var next_turns = MaxTree.filled(lane_count(bounds), -lanes.size)
   for turn, placed in reverse lanes {
-    invariant stops.size == lanes.size and every bound in bounds { bound <= next_turns.size }
-    invariant every done in turn..lanes.size {
-      is_stop(reach, lanes, done, done + 1, lanes.size, bounds[done], stops[done])
-    }
-
     invariant every done in turn..lanes.size {
       if lanes[done] is some(its) { -done <= next_turns.values()[its] }
     }

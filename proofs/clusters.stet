@@ -105,16 +105,8 @@ proof fn counts_all(items: [Item], gap: Int, order: [Size], moment: Int) {
   claim count_dealt(items, gap, order, order.size, moment) == count_running(items, gap, moment)
 
   indexes = order.map(index => Int(index))
-  all = range_list(0, items.size)
-  permutation_map(
-    indexes,
-    all,
-    index => items.get(index) is some(item) and is_running(item, gap, moment),
-  )
   prove count_dealt(items, gap, order, order.size, moment)
     == indexes.count(index => items.get(index) is some(item) and is_running(item, gap, moment))
-  prove indexes.count(index => items.get(index) is some(item) and is_running(item, gap, moment))
-    == all.count(index => items.get(index) is some(item) and is_running(item, gap, moment))
 }
 
 // At its own start, a turn finds running all that it counted, and perhaps later turns too.
@@ -171,10 +163,8 @@ proof fn peak_covers(
 
   Passes { order, reach, .. } = passes
   last = last_started(items, order, turn, moment)
-  prove last < reach[turn]
   counts_at_most(items, gap, order, reach, last, items.size, moment)
   counts_all(items, gap, order, moment)
-  prove count_running(items, gap, moment) <= running_at(reach, last)
 }
 
 spec fn last_started(items: [Item], order: [Size], from: Int, moment: Int) -> Int {
@@ -219,7 +209,6 @@ proof fn exact_needs(
   } by {
     counts_at_least(items, gap, order, reach, turn, items.size)
     counts_all(items, gap, order, items[order[turn]].start)
-    peak_covers(items, gap, passes, clustering, layout, turn, items[order[turn]].start)
   }
 }
 
@@ -232,20 +221,6 @@ proof fn taken_lanes_are_running(reach: [Size], lanes: [Size?], turn: Int, width
 
   if turns > 0 {
     taken_lanes_are_running(reach, lanes, turn, width, turns - 1)
-    if lanes[turns - 1] is some(its) and its < width and turn < reach[turns - 1] {
-      count_differs_at(
-        range_list(0, width),
-        its,
-        lane => is_held_among(reach, lanes, turns, turn, lane),
-        lane => is_held_among(reach, lanes, turns - 1, turn, lane),
-      )
-    } else {
-      count_same(
-        range_list(0, width),
-        lane => is_held_among(reach, lanes, turns, turn, lane),
-        lane => is_held_among(reach, lanes, turns - 1, turn, lane),
-      )
-    }
   }
 }
 
@@ -263,7 +238,6 @@ proof fn full_means_busier(reach: [Size], lanes: [Size?], turn: Int, width: Int)
   claim width < running_at(reach, turn)
 
   taken_lanes_are_running(reach, lanes, turn, width, turn)
-  prove range_list(0, width).count(lane => is_held_among(reach, lanes, turn, turn, lane)) == width
 }
 
 proof fn overflow_is_forced(

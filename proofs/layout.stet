@@ -54,25 +54,11 @@ spec fn is_assembled(items: [Item], gap: Int, passes: Passes, layout: Layout) ->
 proof fn no_collision(items: [Item], gap: Int, passes: Passes, layout: Layout) {
   require is_assembled(items, gap, passes, layout)
   claim has_no_collision(items, gap, layout)
-
-  prove every a in 0..items.size {
-    every b in 0..items.size {
-      turns_overlap(passes.reach, passes.turn_of[a], passes.turn_of[b])
-        == overlap(items[a], items[b], gap)
-    }
-  }
 }
 
 proof fn full_widening(items: [Item], gap: Int, passes: Passes, layout: Layout) {
   require is_assembled(items, gap, passes, layout)
   claim widens_fully(items, gap, layout)
-
-  prove every a in 0..items.size {
-    every b in 0..items.size {
-      turns_overlap(passes.reach, a, b)
-        == overlap(items[passes.order[a]], items[passes.order[b]], gap)
-    }
-  }
 }
 
 proof fn same_taken(items: [Item], gap: Int, passes: Passes, layout: Layout, index: Int) {
@@ -87,14 +73,4 @@ proof fn same_taken(items: [Item], gap: Int, passes: Passes, layout: Layout, ind
 proof fn old_lanes_kept(items: [Item], gap: Int, passes: Passes, layout: Layout) {
   require is_assembled(items, gap, passes, layout)
   claim keeps_old_lanes(items, gap, layout)
-
-  prove every index in 0..items.size {
-    every lane in 0..passes.widths[passes.turn_of[index]] {
-      if is_taken(passes.reach, passes.lanes, passes.turn_of[index], lane) {
-        finds_taken(items, gap, layout, index, lane)
-      }
-    }
-  } by {
-    same_taken(items, gap, passes, layout, index)
-  }
 }
