@@ -4,10 +4,10 @@ pub module
 
 part rules, proofs/clusters, proofs/layout, proofs/used
 
-import ./passes/clustering { Clustering, are_peaks, is_split, running_at }
+import ./passes/clustering { Clustering, are_peaks, is_numbered, is_split, running_at }
 import ./passes/dealing { deal, is_dealt, is_taken }
 import ./passes/sweep { Sweep, is_order, is_running, is_sweep, old_lane_within }
-import ./passes/widening { find_stops, is_packed, is_stop, turns_overlap }
+import ./passes/widening { find_stops, is_stop }
 
 pub type Item = sweep.Item
 
@@ -53,6 +53,8 @@ Problem is Shown {
 // all taken when it starts.
 pub fn arrange(items: [Item], gap: Int = 0, max_lanes: Int? = none) -> Layout fails Problem {
   claim fails == (gap < 0 or (max_lanes else 0) < 0 or any item in items { item.end < item.start })
+  claim terminates
+  claim never panics except ["deep recursion"]
   claim if succeeds { is_well_formed(items, result) }
   claim if succeeds { lists_unplaced(result.placements, result.overflow) }
   claim if succeeds { has_no_collision(items, gap, result) }
@@ -124,7 +126,6 @@ fn turns_by_item(order: [Size]) -> List<Size> {
 
   var turn_of = List.filled(order.size, Size(0))
   for turn, index in order { turn_of[index] = turn }
-
   turn_of
 }
 
@@ -134,9 +135,9 @@ fn describe_clusters(
   clustering: Clustering,
   lane_limit: Size,
 ) -> List<Cluster> {
+  proved require order.size == items.size and is_order(order)
   proved require clustering.cluster_of.size == order.size
-  proved require clustering.peaks.size
-    == (if clustering.cluster_of.last() is some(last) { last + 1 } else { 0 })
+  proved require is_numbered(clustering.cluster_of, clustering.peaks.size)
   claim result.size == clustering.peaks.size
   claim every number in 0..result.size {
     result[number].lanes_needed == clustering.peaks[number]

@@ -14,16 +14,21 @@ pub data Clustering {
   peaks: List<Size>,       // For each cluster, the most items that run at once.
 }
 
-// Says whether the first cluster_of.size turns are split into `count` clusters, with a new one
-// starting at just those turns that no earlier one overlaps.
-pub spec fn is_split(reach: [Size], cluster_of: [Size], count: Int) -> Bool {
-  cluster_of.size <= reach.size
-    and count == (if cluster_of.size == 0 { 0 } else { cluster_of[cluster_of.size - 1] + 1 })
+// Says whether the numbers go up from 0 to count - 1, and skip none.
+pub spec fn is_numbered(cluster_of: [Size], count: Int) -> Bool {
+  count == (if cluster_of.size == 0 { 0 } else { cluster_of[cluster_of.size - 1] + 1 })
     and (cluster_of.size == 0 or cluster_of[0] == 0)
     and (every turn in 0..cluster_of.size { cluster_of[turn] < count })
     and (every turn in 1..cluster_of.size {
       cluster_of[turn - 1] <= cluster_of[turn] <= cluster_of[turn - 1] + 1
     })
+}
+
+// Says whether the first cluster_of.size turns are split into `count` clusters, with a new one
+// starting at just those turns that no earlier one overlaps.
+pub spec fn is_split(reach: [Size], cluster_of: [Size], count: Int) -> Bool {
+  cluster_of.size <= reach.size
+    and is_numbered(cluster_of, count)
     and (every turn in 1..cluster_of.size {
       cluster_of[turn] != cluster_of[turn - 1] or any earlier in 0..turn { turn < reach[earlier] }
     })

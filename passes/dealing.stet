@@ -90,7 +90,8 @@ spec fn Board.is_held(self, lane: Int) -> Bool {
 }
 
 spec fn Board.is_valid(self) -> Bool {
-  is_heap(@holds.items(), ends_sooner)
+  @returning.size == @free_until.size
+    and is_heap(@holds.items(), ends_sooner)
     and @holds.items().all_distinct(hold => hold.lane)
     and (every hold in @holds.items() { hold.lane < @free_until.size })
     and every lane in 0..@free_until.size {
@@ -100,6 +101,10 @@ spec fn Board.is_valid(self) -> Bool {
 }
 
 fn Board.new(lane_count: Size, old_lanes: [Size?]) -> Board {
+  proved require every old_lane in old_lanes {
+    if old_lane is some(lane) { lane < lane_count }
+  }
+
   claim result.is_valid() and result.holds.size == 0 and result.free_until.size == lane_count
 
   var returning = List.filled(lane_count, List<Size>())
@@ -152,7 +157,7 @@ fn Board.release_ended(edit self, turn: Size) {
 
 // Notes that the turn has come for the soonest item that had this lane.
 fn Board.stop_saving(edit self, lane: Size) {
-  proved require @is_valid()
+  proved require @is_valid() and lane < @free_until.size
   claim @is_valid() and @free_until.size == old @free_until.size and identical(@holds, old @holds)
 
   _ = @returning[lane].pop()
@@ -179,7 +184,7 @@ fn Board.choose(self, old_lane: Size?, width: Size, until: Size) -> Size? {
 }
 
 fn Board.hold(edit self, lane: Size, until: Size) {
-  proved require @is_valid() and not @is_held(lane)
+  proved require @is_valid() and lane < @free_until.size and not @is_held(lane)
   claim @is_valid() and @free_until.size == old @free_until.size
   claim is_permutation(@holds.items(), (old @holds).items() + [Hold { until, lane }])
 
