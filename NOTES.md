@@ -20,5 +20,5 @@ Each has the answer that the package gives today.
 7. An item can widen all the way to the next item in its way, or to its cluster's edge.
 
 ## Other rules
-- Items are dealt in order of their starts. Of those that start together, the ones with an old lane that the limit allows go first, then the longer, then those given first.
+- Items are dealt in order of their starts. Of those that start together, all that can have their old lanes get them first. Among the rest, and between two that had the same lane, those with an old lane that the limit allows go first, then the longer, then those given first.
 - An item that can't have its old lane, or has none, takes the lowest free lane that no item comes back to while it runs. If there's no such lane, it takes the free one that's wanted last.

@@ -59,7 +59,7 @@ These hold for every input. rules.stet has their exact wording.
 - An item's room reaches its cluster's edge, or a lane with an item that it overlaps.
 - A cluster's width is the number of items at its busiest moment, counting the gap, or `max_lanes` if that's less. Each of those lanes is used.
 - Every item is either placed or listed once as overflow. It overflows only if there's a limit, and all of those lanes are taken when it starts.
-- An item gets its old lane, unless that's outside its cluster's width or another item is in it when it starts.
+- An item gets its old lane, unless that's outside its cluster's width or the lane is in use at its start by an item that started earlier or had the same old lane.
 - In `cluster_of`, two items share a cluster exactly when a chain of overlaps links them.
 - Only the input listed above is refused. Every call ends, and none panics unless memory or the stack runs out.
 

@@ -70,7 +70,8 @@ pub spec fn finds_taken(items: [Item], gap: Int, layout: Layout, index: Int, lan
   }
 }
 
-// An item is in its old lane, unless that's outside its cluster's width or taken when it starts.
+// An item is in its old lane, unless that's outside its cluster's width, or it's taken at the
+// item's start by one that started earlier or that had the lane too.
 pub spec fn keeps_old_lanes(items: [Item], gap: Int, layout: Layout) -> Bool {
   require is_well_formed(items, layout)
 
@@ -78,7 +79,13 @@ pub spec fn keeps_old_lanes(items: [Item], gap: Int, layout: Layout) -> Bool {
     if items[index].old_lane is some(lane)
         and 0 <= lane < layout.clusters[layout.cluster_of[index]].width {
       (layout.placements[index] is some(placed) and placed.lane == lane)
-        or finds_taken(items, gap, layout, index, lane)
+        or any other in 0..items.size {
+          other != index
+            and layout.placements[other] is some(rival)
+            and rival.lane == lane
+            and is_running(items[other], gap, items[index].start)
+            and (items[other].start < items[index].start or items[other].old_lane == lane)
+        }
     }
   }
 }

@@ -5,8 +5,8 @@ pub module
 part rules, proofs/clusters, proofs/layout, proofs/used
 
 import ./passes/clustering { Clustering, are_peaks, is_numbered, is_split, running_at }
-import ./passes/dealing { deal, is_dealt, is_taken }
-import ./passes/sweep { Sweep, is_order, is_running, is_sweep, old_lane_within }
+import ./passes/dealing { Turns, deal }
+import ./passes/sweep { Sweep, ends_batches, is_order, is_running, is_sweep, old_lane_within }
 import ./passes/widening { find_stops, is_stop }
 
 pub type Item = sweep.Item
@@ -76,12 +76,13 @@ pub fn arrange(items: [Item], gap: Int = 0, max_lanes: Int? = none) -> Layout fa
 
   // No layout needs more lanes than it has items.
   lane_limit = Size(min(max_lanes else items.size, items.size))
-  Sweep { order, reach } = Sweep(items, gap, lane_limit)
+  Sweep { order, reach, batch_ends } = Sweep(items, gap, lane_limit)
   clustering = Clustering(reach)
   clusters = describe_clusters(items, order, clustering, lane_limit)
   widths = clustering.cluster_of.map(number => clusters[number].width)
   old_lanes = List.filled_by(order.size, turn => old_lane_within(items[order[turn]], widths[turn]))
-  lanes = deal(reach, widths, old_lanes)
+  turns = Turns { reach, batch_ends, widths, old_lanes }
+  lanes = deal(turns)
   stops = find_stops(reach, widths, lanes)
 
   turn_of = turns_by_item(order)
@@ -97,7 +98,7 @@ pub fn arrange(items: [Item], gap: Int = 0, max_lanes: Int? = none) -> Layout fa
     cluster_of: turn_of.map(turn => clustering.cluster_of[turn]),
   }
 
-  spec passes = Passes { order, turn_of, reach, widths, old_lanes, lanes, stops }
+  spec passes = Passes { order, turn_of, turns, lanes, stops }
   prove is_well_formed(items, layout)
   proof no_collision(items, gap, passes, layout)
   proof full_widening(items, gap, passes, layout)

@@ -1,10 +1,20 @@
 // Gives each turn a lane.
 
+part dealing_rules
+
 import ./max_tree { MaxTree }
-import ./sweep { is_reach }
+import ./sweep { is_batched, is_reach }
 
 // The value in Board.free_until of a lane that's taken. It's less than any turn.
 const taken = -1
+
+// What dealing needs to know about each turn.
+pub data Turns {
+  reach: [Size],
+  batch_ends: [Size],
+  widths: [Size],
+  old_lanes: [Size?],  // None unless it's below the turn's width.
+}
 
 type Hold { until: Size, lane: Size }
 
@@ -18,86 +28,74 @@ type Board {
   holds: Heap<Hold>,  // One for each lane that's taken.
 }
 
-// Says whether an earlier turn is still in this lane.
-pub spec fn is_taken(reach: [Size], lanes: [Size?], turn: Int, lane: Int) -> Bool {
-  require turn <= lanes.size <= reach.size
-
-  any earlier in 0..turn {
-    lanes[earlier] is some(its) and its == lane and turn < reach[earlier]
-  }
-}
-
-// Says whether the first lanes.size turns were dealt by the rules.
-pub spec fn is_dealt(reach: [Size], widths: [Size], old_lanes: [Size?], lanes: [Size?]) -> Bool {
-  lanes.size <= reach.size
-    and widths.size == reach.size
-    and old_lanes.size == reach.size
-    and (every turn in 0..lanes.size {
-      if lanes[turn] is some(lane) {
-        lane < widths[turn] and not is_taken(reach, lanes, turn, lane)
-      }
-    })
-    and (every turn in 0..lanes.size {
-      if lanes[turn] is none {
-        every lane in 0..widths[turn] { is_taken(reach, lanes, turn, lane) }
-      }
-    })
-    and every turn in 0..lanes.size {
-      if old_lanes[turn] is some(lane) { lanes[turn] == lane or is_taken(reach, lanes, turn, lane) }
-    }
-}
-
 // Returns each turn's lane, which is below its width, or none if all of those lanes were taken.
 // Turns are in order of their starts, so a lane that's free at an item's turn is free all along it.
-// old_lanes has only those that are below their turn's width.
-pub fn deal(reach: [Size], widths: [Size], old_lanes: [Size?]) -> List<Size?> {
-  proved require is_reach(reach) and widths.size == reach.size and old_lanes.size == reach.size
-  proved require every turn in 0..reach.size {
-    if old_lanes[turn] is some(lane) { lane < widths[turn] }
-  }
+pub fn deal(turns: Turns) -> List<Size?> {
+  proved require turns.is_valid()
+  claim turns.is_dealt(result)
 
-  claim result.size == reach.size and is_dealt(reach, widths, old_lanes, result)
+  count = turns.reach.size
+  var lanes = List<Size?>.filled(count, none), first = 0
+  var board = Board(turns.widths.max() else 0, turns.old_lanes)
+  while first < count {
+    invariant 0 <= first <= count and board.tracks(turns, lanes, first)
+    invariant every turn in 0..first { turns.batch_ends[turn] <= first }
+    invariant every turn in first..count { lanes[turn] is none }
+    invariant every turn in 0..first { turns.had_first_pick(lanes, turn) }
+    invariant every turn in 0..first { turns.got_any_free_lane(lanes, turn) }
+    decreases count - first
 
-  var lanes = List<Size?>(), board = Board(widths.max() else 0, old_lanes)
-  for turn, until in reach {
-    invariant lanes.size == turn and is_dealt(reach, widths, old_lanes, lanes)
-    invariant every earlier in 0..turn {
-      if lanes[earlier] is some(lane) and turn < reach[earlier] {
-        board.holds.items().has(Hold { until: reach[earlier], lane })
-      }
-    }
-
-    invariant every hold in board.holds.items() {
-      any earlier in 0..turn { lanes[earlier] == hold.lane and reach[earlier] == hold.until }
-    }
-
-    board.release_ended(turn)
-    if old_lanes[turn] is some(lane) { board.stop_saving(lane) }
-    prove every lane in 0..widths[turn] {
-      board.is_held(lane) == is_taken(reach, lanes, turn, lane)
-    }
-
-    chosen = board.choose(old_lanes[turn], widths[turn], until)
-    if chosen is some(lane) { board.hold(lane, until) }
-    lanes.push(chosen)
+    // A whole batch takes back its old lanes before any of it chooses another, which could be one
+    // of those.
+    board.release_ended(first)
+    board.give_old_lanes(turns, edit lanes, first)
+    board.give_other_lanes(turns, edit lanes, first)
+    first = turns.batch_ends[first]
   }
 
   lanes
 }
 
-spec fn Board.is_held(self, lane: Int) -> Bool {
-  any hold in @holds.items() { hold.lane == lane }
+// Gives each turn in the batch that starts at `first` its old lane, if that's free.
+fn Board.give_old_lanes(edit self, turns: Turns, edit lanes: [Size?], first: Size) {
+  proved require turns.is_valid() and first < turns.reach.size and @is_at(turns, lanes, first)
+  proved require every turn in 0..first { turns.batch_ends[turn] <= first }
+  proved require every turn in first..lanes.size { lanes[turn] is none }
+  claim @is_at(turns, lanes, first) and only_fills(old lanes, lanes, first, turns.batch_ends[first])
+  claim every turn in first..turns.batch_ends[first] { turns.had_first_pick(lanes, turn) }
+
+  for turn in first..turns.batch_ends[first] {
+    invariant @is_at(turns, lanes, first) and only_fills(old lanes, lanes, first, turn)
+    invariant every done in first..turn {
+      lanes[done] is none or lanes[done] == turns.old_lanes[done]
+    }
+
+    invariant every done in first..turn { turns.had_first_pick(lanes, done) }
+
+    lane = turns.old_lanes[turn] else continue
+    @stop_saving(lane)
+    if @is_free(lane) {
+      @hold(lane, turns.reach[turn])
+      lanes[turn] = lane
+    }
+  }
 }
 
-spec fn Board.is_valid(self) -> Bool {
-  @returning.size == @free_until.size
-    and is_heap(@holds.items(), ends_sooner)
-    and @holds.items().all_distinct(hold => hold.lane)
-    and (every hold in @holds.items() { hold.lane < @free_until.size })
-    and every lane in 0..@free_until.size {
-      @free_until.values()[lane] >= taken
-        and (@free_until.values()[lane] == taken) == @is_held(lane)
-    }
+// Gives the rest of that batch the lanes that are left.
+fn Board.give_other_lanes(edit self, turns: Turns, edit lanes: [Size?], first: Size) {
+  proved require turns.is_valid() and first < turns.reach.size and @is_at(turns, lanes, first)
+  claim @is_at(turns, lanes, first) and only_fills(old lanes, lanes, first, turns.batch_ends[first])
+  claim every turn in first..turns.batch_ends[first] { turns.got_any_free_lane(lanes, turn) }
+
+  for turn in first..turns.batch_ends[first] {
+    invariant @is_at(turns, lanes, first) and only_fills(old lanes, lanes, first, turn)
+    invariant every done in first..turn { turns.got_any_free_lane(lanes, done) }
+
+    if lanes[turn] is not none { continue }
+    lane = @choose(turns.widths[turn], turns.reach[turn]) else continue
+    @hold(lane, turns.reach[turn])
+    lanes[turn] = lane
+  }
 }
 
 fn Board.new(lane_count: Size, old_lanes: [Size?]) -> Board {
@@ -164,20 +162,15 @@ fn Board.stop_saving(edit self, lane: Size) {
   if @is_free(lane) { @mark_free(lane) }
 }
 
-// Returns the old lane if it's free. Otherwise it returns the lowest free lane that nothing comes
-// back to before `until`, so that one new item doesn't shift all those after it. If something comes
-// back to every free lane, it returns the one where that happens last.
-fn Board.choose(self, old_lane: Size?, width: Size, until: Size) -> Size? {
+// Returns the lowest free lane that nothing comes back to before `until`, so that one new item
+// doesn't shift all those after it. If something comes back to every free lane, it returns the one
+// where that happens last.
+fn Board.choose(self, width: Size, until: Size) -> Size? {
   proved require @is_valid() and width <= @free_until.size
-  proved require if old_lane is some(lane) { lane < width }
   claim if result is some(lane) { lane < width and not @is_held(lane) }
   claim if result is none {
     every lane in 0..width { @is_held(lane) }
   }
-
-  claim if old_lane is some(lane) { result == lane or @is_held(lane) }
-
-  if old_lane is some(lane) and @is_free(lane) { return lane }
 
   longest = try @free_until.largest(width)
   if longest == taken { none } else { @free_until.first_at_least(0, width, min(longest, until)) }

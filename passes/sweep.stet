@@ -1,8 +1,8 @@
 // Puts the items in the order that they're dealt, and works out which ones overlap.
 //
 // This is the only pass that looks at times. The others know an item by its turn, which is its
-// position in that order, and all that they need is each turn's reach: the first later turn that
-// it doesn't overlap. So turn a overlaps a later turn b exactly when b < reach[a].
+// position in that order, and go by each turn's reach: the first later turn that it doesn't
+// overlap. So turn a overlaps a later turn b exactly when b < reach[a].
 
 // A span from start up to end, in any unit. It doesn't include the end.
 pub data Item {
@@ -35,6 +35,27 @@ pub spec fn is_order(order: [Size]) -> Bool {
 pub data Sweep {
   order: List<Size>,  // For each turn, the index of its item.
   reach: List<Size>,
+  // Turns that start together are a batch. For each turn, this is the first turn after its batch.
+  batch_ends: List<Size>,
+}
+
+pub spec fn ends_batches(items: [Item], order: [Size], batch_ends: [Size]) -> Bool {
+  require order.size == items.size and is_order(order)
+
+  batch_ends.size == items.size and every a in 0..items.size {
+    batch_ends[a] <= items.size and every b in 0..items.size {
+      (b < batch_ends[a]) == (items[order[b]].start <= items[order[a]].start)
+    }
+  }
+}
+
+// Says whether the turns fall into batches, and each turn overlaps either all of a batch or none.
+pub spec fn is_batched(reach: [Size], batch_ends: [Size]) -> Bool {
+  is_reach(reach) and batch_ends.size == reach.size and every turn in 0..reach.size {
+    turn < batch_ends[turn] <= reach.size
+      and (every later in turn..batch_ends[turn] { batch_ends[later] == batch_ends[turn] })
+      and every other in 0..reach.size { reach[other] <= turn or batch_ends[turn] <= reach[other] }
+  }
 }
 
 pub spec fn is_sweep(items: [Item], gap: Int, order: [Size], reach: [Size]) -> Bool {
@@ -52,6 +73,8 @@ pub spec fn is_sweep(items: [Item], gap: Int, order: [Size], reach: [Size]) -> B
 
 pub fn Sweep.new(items: [Item], gap: Int, lane_limit: Size) -> Sweep {
   claim is_sweep(items, gap, result.order, result.reach)
+  claim ends_batches(items, result.order, result.batch_ends)
+  claim is_batched(result.reach, result.batch_ends)
 
   order = dealing_order(items, lane_limit)
   starts = order.map(index => items[index].start)
@@ -64,7 +87,8 @@ pub fn Sweep.new(items: [Item], gap: Int, lane_limit: Size) -> Sweep {
     Size(starts.partition_point(start => start < clear))
   })
 
-  Sweep { order, reach }
+  batch_ends = starts.map(own => Size(starts.partition_point(start => start <= own)))
+  Sweep { order, reach, batch_ends }
 }
 
 // Of the items that start together, those with an old lane come first, so that a new one overflows

@@ -3,28 +3,13 @@
 // An item stops short of the own lane of every higher item that it overlaps, and nothing widens
 // toward the lower lanes, so two items never widen into the same space.
 
+import ./dealing { is_packed }
 import ./max_tree { MaxTree }
-import ./sweep { is_reach }
 
 pub spec fn turns_overlap(reach: [Size], a: Int, b: Int) -> Bool {
   require 0 <= a < reach.size and 0 <= b < reach.size
 
   a < reach[b] and b < reach[a]
-}
-
-// Says whether each lane is below its turn's bound, and no two turns in a lane overlap.
-pub spec fn is_packed(reach: [Size], bounds: [Size], lanes: [Size?]) -> Bool {
-  is_reach(reach)
-    and bounds.size == reach.size
-    and lanes.size == reach.size
-    and (every turn in 0..lanes.size {
-      if lanes[turn] is some(lane) { lane < bounds[turn] }
-    })
-    and every b in 0..lanes.size {
-      every a in 0..b {
-        if lanes[a] is not none and lanes[a] == lanes[b] { reach[a] <= b }
-      }
-    }
 }
 
 // Says whether stop is the first lane above this turn's that holds one of the turns in from..to

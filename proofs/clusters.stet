@@ -11,12 +11,12 @@ spec fn has_clusters(
   layout: Layout,
 ) -> Bool {
   is_well_formed(items, layout)
-    and is_sweep(items, gap, passes.order, passes.reach)
+    and is_sweep(items, gap, passes.order, passes.turns.reach)
     and is_inverse(passes.order, passes.turn_of)
     and clustering.cluster_of.size == items.size
     and clustering.peaks.size == layout.clusters.size
-    and is_split(passes.reach, clustering.cluster_of, clustering.peaks.size)
-    and are_peaks(passes.reach, clustering.cluster_of, clustering.peaks)
+    and is_split(passes.turns.reach, clustering.cluster_of, clustering.peaks.size)
+    and are_peaks(passes.turns.reach, clustering.cluster_of, clustering.peaks)
     and (every index in 0..items.size {
       layout.cluster_of[index] == clustering.cluster_of[passes.turn_of[index]]
     })
@@ -84,7 +84,7 @@ proof fn linked_clusters(
       items,
       gap,
       passes.order,
-      passes.reach,
+      passes.turns.reach,
       clustering.cluster_of,
       clustering.peaks.size,
       passes.turn_of[a],
@@ -161,7 +161,7 @@ proof fn peak_covers(
   require is_running(items[passes.order[turn]], gap, moment)
   claim count_running(items, gap, moment) <= clustering.peaks[clustering.cluster_of[turn]]
 
-  Passes { order, reach, .. } = passes
+  (order, reach) = (passes.order, passes.turns.reach)
   last = last_started(items, order, turn, moment)
   counts_at_most(items, gap, order, reach, last, items.size, moment)
   counts_all(items, gap, order, moment)
@@ -191,7 +191,7 @@ proof fn exact_needs(
   require has_clusters(items, gap, passes, clustering, layout)
   claim needs_are_exact(items, gap, layout)
 
-  Passes { order, turn_of, reach, .. } = passes
+  (order, turn_of, reach) = (passes.order, passes.turn_of, passes.turns.reach)
   prove every index in 0..items.size {
     every moment: Int {
       if is_running(items[index], gap, moment) {
@@ -212,32 +212,43 @@ proof fn exact_needs(
   }
 }
 
-// Each lane that's taken at a turn has its own earlier turn running in it.
-proof fn taken_lanes_are_running(reach: [Size], lanes: [Size?], turn: Int, width: Int, turns: Int) {
-  require 0 <= turns <= turn < reach.size, lanes.size == reach.size, width >= 0
+// Each lane that's held at `last` has its own turn running in it, and an unplaced turn is one more.
+proof fn held_lanes_are_running(
+  reach: [Size],
+  lanes: [Size?],
+  unplaced: Int,
+  last: Int,
+  width: Int,
+  turns: Int,
+) {
+  require 0 <= turns <= reach.size, lanes.size == reach.size, width >= 0
+  require 0 <= unplaced < reach.size, lanes[unplaced] is none, last < reach[unplaced]
   decreases turns
-  claim range_list(0, width).count(lane => is_held_among(reach, lanes, turns, turn, lane))
-    <= reach[..turns].count(until => until > turn)
+  claim range_list(0, width).count(lane => is_held_among(reach, lanes, turns, last, lane))
+      + Int(unplaced < turns)
+    <= reach[..turns].count(until => until > last)
 
   if turns > 0 {
-    taken_lanes_are_running(reach, lanes, turn, width, turns - 1)
+    held_lanes_are_running(reach, lanes, unplaced, last, width, turns - 1)
   }
 }
 
-spec fn is_held_among(reach: [Size], lanes: [Size?], turns: Int, turn: Int, lane: Int) -> Bool {
+spec fn is_held_among(reach: [Size], lanes: [Size?], turns: Int, last: Int, lane: Int) -> Bool {
   require turns <= lanes.size <= reach.size
 
-  any earlier in 0..turns {
-    lanes[earlier] is some(its) and its == lane and turn < reach[earlier]
+  any turn in 0..turns {
+    lanes[turn] is some(its) and its == lane and last < reach[turn]
   }
 }
 
-proof fn full_means_busier(reach: [Size], lanes: [Size?], turn: Int, width: Int) {
-  require 0 <= turn < reach.size, lanes.size == reach.size, width >= 0, turn < reach[turn]
-  require every lane in 0..width { is_taken(reach, lanes, turn, lane) }
-  claim width < running_at(reach, turn)
+// If a turn overflowed, more than its width are running by the end of its batch.
+proof fn full_means_busier(turns: Turns, lanes: [Size?], turn: Int) {
+  require turns.is_dealt(lanes), 0 <= turn < lanes.size, lanes[turn] is none
+  claim turns.widths[turn] < running_at(turns.reach, turns.batch_ends[turn] - 1)
 
-  taken_lanes_are_running(reach, lanes, turn, width, turn)
+  (end, width) = (turns.batch_ends[turn], turns.widths[turn])
+  prove every lane in 0..width { is_held_among(turns.reach, lanes, end, end - 1, lane) }
+  held_lanes_are_running(turns.reach, lanes, turn, end - 1, width, end)
 }
 
 proof fn overflow_is_forced(
@@ -253,14 +264,13 @@ proof fn overflow_is_forced(
   require widths_are_least(max_lanes, layout)
   claim overflows_only_when_full(items, gap, max_lanes, layout)
 
-  Passes { turn_of, reach, widths, lanes, .. } = passes
   prove every index in 0..items.size {
     if layout.placements[index] is none {
       max_lanes is some(limit)
         and every lane in 0..limit { finds_taken(items, gap, layout, index, lane) }
     }
   } by {
-    full_means_busier(reach, lanes, turn_of[index], widths[turn_of[index]])
+    full_means_busier(passes.turns, passes.lanes, passes.turn_of[index])
     same_taken(items, gap, passes, layout, index)
   }
 }

@@ -6,9 +6,7 @@ part of spanlanes
 spec data Passes {
   order: List<Size>,
   turn_of: List<Size>,
-  reach: List<Size>,
-  widths: List<Size>,
-  old_lanes: List<Size?>,
+  turns: Turns,
   lanes: List<Size?>,
   stops: List<Size>,
 }
@@ -23,13 +21,15 @@ spec fn is_inverse(order: [Size], turn_of: [Size]) -> Bool {
 
 // Says that each pass did its job, and that the layout has their answers.
 spec fn is_assembled(items: [Item], gap: Int, passes: Passes, layout: Layout) -> Bool {
-  Passes { order, turn_of, reach, widths, old_lanes, lanes, stops } = passes
+  Passes { order, turn_of, turns, lanes, stops } = passes
+  Turns { reach, batch_ends, widths, old_lanes } = turns
   is_well_formed(items, layout)
     and is_sweep(items, gap, order, reach)
     and is_inverse(order, turn_of)
     and lanes.size == items.size
     and stops.size == items.size
-    and is_dealt(reach, widths, old_lanes, lanes)
+    and ends_batches(items, order, batch_ends)
+    and turns.is_dealt(lanes)
     and (every turn in 0..items.size {
       is_stop(reach, lanes, turn, 0, items.size, widths[turn], stops[turn])
     })
@@ -39,6 +39,8 @@ spec fn is_assembled(items: [Item], gap: Int, passes: Passes, layout: Layout) ->
     and (every index in 0..items.size {
       if items[index].old_lane is some(lane) and 0 <= lane < widths[turn_of[index]] {
         old_lanes[turn_of[index]] is some(its) and its == lane
+      } else {
+        old_lanes[turn_of[index]] is none
       }
     })
     and every index in 0..items.size {
@@ -63,8 +65,8 @@ proof fn full_widening(items: [Item], gap: Int, passes: Passes, layout: Layout) 
 
 proof fn same_taken(items: [Item], gap: Int, passes: Passes, layout: Layout, index: Int) {
   require is_assembled(items, gap, passes, layout), 0 <= index < items.size
-  claim every lane in 0..passes.widths[passes.turn_of[index]] {
-    if is_taken(passes.reach, passes.lanes, passes.turn_of[index], lane) {
+  claim every lane in 0..passes.turns.widths[passes.turn_of[index]] {
+    if passes.turns.is_taken(passes.lanes, passes.turn_of[index], lane) {
       finds_taken(items, gap, layout, index, lane)
     }
   }

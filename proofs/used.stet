@@ -23,23 +23,23 @@ spec fn lane_at(lanes: [Size?], turn: Int) -> Int {
 // If one of the running turns overflowed, it found every lane taken. Otherwise they're all in
 // different lanes, and there are at least as many of them as there are lanes.
 proof fn busy_turn_fills_lanes(
-  reach: [Size],
-  widths: [Size],
-  old_lanes: [Size?],
+  turns: Turns,
   lanes: [Size?],
   cluster_of: [Size],
   count: Int,
   turn: Int,
 ) {
-  require is_dealt(reach, widths, old_lanes, lanes),
-    lanes.size == reach.size,
-    0 <= turn < reach.size
+  spec reach = turns.reach
+  spec widths = turns.widths
+
+  require turns.is_dealt(lanes), 0 <= turn < reach.size
   require is_split(reach, cluster_of, count), cluster_of.size == reach.size
   require every other in 0..reach.size {
     cluster_of[other] != cluster_of[turn] or widths[other] == widths[turn]
   }
 
   require widths[turn] <= running_at(reach, turn)
+
   claim every lane in 0..widths[turn] {
     any other in 0..reach.size {
       cluster_of[other] == cluster_of[turn] and lane_at(lanes, other) == lane
@@ -65,7 +65,8 @@ proof fn every_lane_used(
   require every cluster in layout.clusters { cluster.width <= cluster.lanes_needed }
   claim uses_every_lane(items, layout)
 
-  Passes { order, reach, widths, old_lanes, lanes, .. } = passes
+  Passes { order, turns, lanes, .. } = passes
+  Turns { reach, widths, .. } = turns
   Clustering { cluster_of, peaks } = clustering
   prove every turn in 0..items.size {
     layout.cluster_of[order[turn]] == cluster_of[turn]
@@ -81,7 +82,7 @@ proof fn every_lane_used(
       }
     }
   } by {
-    busy_turn_fills_lanes(reach, widths, old_lanes, lanes, cluster_of, peaks.size, turn)
+    busy_turn_fills_lanes(turns, lanes, cluster_of, peaks.size, turn)
   }
 
   prove every number in 0..peaks.size {

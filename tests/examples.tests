@@ -108,6 +108,11 @@ test "of items that start together, a new one overflows first" {
   expect lanes(arrange([span(0, 9), was_in(0, 0, 5)], max_lanes: 1)) == [none, 0]
 }
 
+test "an item that lost its lane doesn't take that of one that starts with it" {
+  items = [was_in(0, 0, 9), was_in(0, 1, 9), was_in(1, 1, 5)]
+  expect lanes(arrange(items, max_lanes: 2)) == [0, none, 1]
+}
+
 test "an item that starts earlier can push an old one into overflow" {
   expect lanes(arrange([span(0, 9), was_in(0, 1, 5)], max_lanes: 1)) == [0, none]
 }

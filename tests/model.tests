@@ -121,9 +121,17 @@ fn Case.check_old_lanes(self, layout: Layout) {
   for index, item in @items {
     old_lane = item.old_lane else continue
     width = layout.clusters[layout.cluster_of[index]].width
-    if 0 <= old_lane < width and not @taken_at_start(layout, index).has(Size(old_lane)) {
-      expect layout.placements[index]?.lane == Size(old_lane)
-    }
+    if not (0 <= old_lane < width) { continue }
+
+    // It can only lose the lane to an item that's already there, or that had it too.
+    is_lost = @indexes().any(other => {
+      other != index
+        and layout.placements[other]?.lane == Size(old_lane)
+        and @moments(other).has(item.start)
+        and (@items[other].start < item.start or @items[other].old_lane == old_lane)
+    })
+
+    if not is_lost { expect layout.placements[index]?.lane == Size(old_lane) }
   }
 }
 
