@@ -70,7 +70,6 @@ pub fn Clustering.new(reach: [Size]) -> Clustering {
     invariant cluster_of.size == turn and ending.size == reach.size + 1
     invariant running == reach[..turn].count(r => r >= turn)
     invariant every at in 0..=reach.size { ending[at] == reach[..turn].count(r => r == at) }
-    invariant is_split(reach, cluster_of, peaks.size)
 
     proof count_splits(reach[..turn], turn)
     running -= ending[turn]

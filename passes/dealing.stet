@@ -39,7 +39,7 @@ pub fn deal(turns: Turns) -> List<Size?> {
   var board = Board(turns.widths.max() else 0, turns.old_lanes)
   while first < count {
     invariant 0 <= first <= count and board.tracks(turns, lanes, first)
-    invariant every turn in 0..first { turns.batch_ends[turn] <= first }
+    invariant every turn in 0..first { turns.batch_ends[turn] <= first }  // first starts a batch.
     invariant every turn in first..count { lanes[turn] is none }
     invariant every turn in 0..first { turns.had_first_pick(lanes, turn) }
     invariant every turn in 0..first { turns.got_any_free_lane(lanes, turn) }
@@ -69,8 +69,6 @@ fn Board.give_old_lanes(edit self, turns: Turns, edit lanes: [Size?], first: Siz
     invariant every done in first..turn {
       lanes[done] is none or lanes[done] == turns.old_lanes[done]
     }
-
-    invariant every done in first..turn { turns.had_first_pick(lanes, done) }
 
     lane = turns.old_lanes[turn] else continue
     @stop_saving(lane)

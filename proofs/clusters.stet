@@ -247,7 +247,6 @@ proof fn full_means_busier(turns: Turns, lanes: [Size?], turn: Int) {
   claim turns.widths[turn] < running_at(turns.reach, turns.batch_ends[turn] - 1)
 
   (end, width) = (turns.batch_ends[turn], turns.widths[turn])
-  prove every lane in 0..width { is_held_among(turns.reach, lanes, end, end - 1, lane) }
   held_lanes_are_running(turns.reach, lanes, turn, end - 1, width, end)
 }
 
