@@ -76,7 +76,7 @@ pub fn arrange(items: [Item], gap: Int = 0, max_lanes: Int? = none) -> Layout fa
 
   // No layout needs more lanes than it has items.
   lane_limit = Size(min(max_lanes else items.size, items.size))
-  Sweep { order, reach, batch_ends } = Sweep(items, gap, lane_limit)
+  Sweep { order, reach, batch_ends } = Sweep(items, gap, max_lanes)
   clustering = Clustering(reach)
   clusters = describe_clusters(items, order, clustering, lane_limit)
   widths = clustering.cluster_of.map(number => clusters[number].width)

@@ -8,7 +8,7 @@
 pub data Item {
   start: Int,
   end: Int,
-  old_lane: Int? = none,  // The lane that it had last time. One that's out of range is ignored.
+  old_lane: Int? = none,  // The lane that it had last time. It can't keep one that's out of range.
 }
 
 // Returns the item's old lane, if that's one of the first `width` lanes.
@@ -71,12 +71,12 @@ pub spec fn is_sweep(items: [Item], gap: Int, order: [Size], reach: [Size]) -> B
     }
 }
 
-pub fn Sweep.new(items: [Item], gap: Int, lane_limit: Size) -> Sweep {
+pub fn Sweep.new(items: [Item], gap: Int, max_lanes: Int?) -> Sweep {
   claim is_sweep(items, gap, result.order, result.reach)
   claim ends_batches(items, result.order, result.batch_ends)
   claim is_batched(result.reach, result.batch_ends)
 
-  order = dealing_order(items, lane_limit)
+  order = dealing_order(items, max_lanes)
   starts = order.map(index => items[index].start)
   prove every index in order {
     starts.is_partitioned(start => start < clear_from(items[index], gap))
@@ -93,7 +93,7 @@ pub fn Sweep.new(items: [Item], gap: Int, lane_limit: Size) -> Sweep {
 
 // Of the items that start together, those with an old lane come first, so that a new one overflows
 // before they do. After that the longer come first, and then those that were given first.
-fn dealing_order(items: [Item], lane_limit: Size) -> List<Size> {
+fn dealing_order(items: [Item], max_lanes: Int?) -> List<Size> {
   claim result.size == items.size and is_order(result)
   claim every b in 0..items.size {
     every a in 0..b { items[result[a]].start <= items[result[b]].start }
@@ -104,10 +104,15 @@ fn dealing_order(items: [Item], lane_limit: Size) -> List<Size> {
   prove unsorted.map(index => Int(index)) == range_list(0, items.size)
   order.sort_by(index => {
     item = items[index]
-    (item.start, old_lane_within(item, lane_limit) is none, -i128(item.end))
+    (item.start, not has_allowed_lane(item, max_lanes), -i128(item.end))
   })
 
   order
+}
+
+fn has_allowed_lane(item: Item, max_lanes: Int?) -> Bool {
+  lane = item.old_lane else return false
+  if max_lanes is some(limit) { 0 <= lane < limit } else { 0 <= lane }
 }
 
 // Returns the earliest time at which another item may follow this one in its lane.

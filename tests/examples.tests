@@ -46,6 +46,16 @@ test "of items that start together, the longer go first, and then those given fi
   expect lanes(arrange([span(0, 3), span(0, 9), span(0, 3)])) == [1, 0, 2]
 }
 
+test "who goes first depends on the limit, and not on how many other items there are" {
+  pair = [span(0, 9), was_in(2, 0, 5)]
+  expect lanes(arrange(pair + [span(20, 30)])) == [1, 0, 0]
+  expect lanes(arrange(pair)) == [1, 0]
+  expect lanes(arrange(pair, max_lanes: 3)) == [1, 0]
+  expect lanes(arrange(pair, max_lanes: 2)) == [0, 1]
+  expect lanes(arrange([span(0, 9), was_in(Int.max_value(), 0, 5)])) == [1, 0]
+  expect lanes(arrange([span(0, 9), was_in(-1, 0, 5)])) == [0, 1]
+}
+
 test "an item that finds every lane taken overflows, and blocks nothing" {
   layout = arrange([span(2, 20), span(0, 5), span(1, 5), span(6, 9), span(6, 9)], max_lanes: 2)
   expect lanes(layout) == [none, 0, 1, 0, 1]

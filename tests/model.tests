@@ -135,13 +135,59 @@ fn Case.check_old_lanes(self, layout: Layout) {
   }
 }
 
+// Returns the items in the order that they're dealt. The sort is stable, so of those that tie, the
+// one that was given first goes first.
+fn Case.dealing_order(self) -> List<Size> {
+  @indexes().sorted_by(index => {
+    Item { start, end, old_lane } = @items[index]
+    is_allowed = old_lane is some(lane) and 0 <= lane < (@limit else lane + 1)
+    (start, not is_allowed, start - end)
+  })
+}
+
+// Returns the lanes that this item could have, given the lanes that have been dealt so far.
+fn Case.free_lanes(self, lanes: [Int?], index: Size) -> List<Int> {
+  needed = @busiest(@linked(index))
+  in_its_way = @indexes().filter(other => @overlap(index, other)).filter_map(other => lanes[other])
+  List
+    .filled_by(min(needed, @limit else needed), lane => lane)
+    .filter(lane => not in_its_way.has(lane))
+}
+
+// Deals the lanes as "Other rules" says.
+fn Case.expected_lanes(self) -> List<Int?> {
+  order = @dealing_order()
+  var lanes = List<Int?>.filled(@items.size, none)
+  for together in order.chunks_by(index => @items[index].start) {
+    for index in together {
+      if @items[index].old_lane is some(lane) and @free_lanes(lanes, index).has(lane) {
+        lanes[index] = lane
+      }
+    }
+
+    for index in together {
+      if lanes[index] is not none { continue }
+      wanted = order
+        .filter(other => @items[other].start > @items[index].start and @overlap(index, other))
+        .filter_map(other => @items[other].old_lane)
+
+      free = @free_lanes(lanes, index)
+      unwanted = free.first_where(lane => not wanted.has(lane))
+      lanes[index] = unwanted else free.max_by(lane => wanted.find(lane) else wanted.size)
+    }
+  }
+
+  lanes
+}
+
+fn lanes_of(layout: Layout) -> List<Int?> {
+  layout.placements.map(placement => placement.map(placed => Int(placed.lane)))
+}
+
 // Returns the same items, each with its lane in this layout as its old lane.
 fn Case.after(self, layout: Layout) -> Case {
   var next = copy self
-  for index, placement in layout.placements {
-    next.items[index].old_lane = placement.map(placed => Int(placed.lane))
-  }
-
+  for index, lane in lanes_of(layout) { next.items[index].old_lane = lane }
   next
 }
 
@@ -151,6 +197,8 @@ fn Case.check(self) {
   @check_lanes(layout)
   @check_widening(layout)
   @check_old_lanes(layout)
+  expect lanes_of(layout) == @expected_lanes()
+  expect layout.clusters.flat_map(cluster => cluster.items) == @dealing_order()
 
   // Passing the lanes back in moves nothing.
   expect @after(layout).layout().placements == layout.placements
