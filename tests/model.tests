@@ -1,6 +1,7 @@
 // Checks generated layouts against the rules in NOTES.md, in the slowest and plainest way. It goes
 // through time a unit at a time, and shares no code with the package.
 
+import random
 import spanlanes { Item, Layout, arrange }
 
 // The numbers are small, so that items often overlap, touch and tie.
@@ -191,6 +192,30 @@ fn Case.after(self, layout: Layout) -> Case {
   next
 }
 
+// Lays the items out, and then again with one more, and checks which of them stayed where they
+// were.
+fn Case.check_adding(self, start: Int, end: Int) {
+  before = @layout()
+  var next = @after(before)
+  next.items.push(Item { start, end })
+  after = next.layout()
+
+  added = @items.size
+  in_its_way = @indexes()
+    .filter(index => next.overlap(index, added))
+    .filter_map(index => before.placements[index]?.lane)
+
+  has_free_lane = Set.of(in_its_way).size < after.clusters[after.cluster_of[added]].width
+  if has_free_lane { expect after.placements[added] is not none }
+
+  linked = next.linked(added)
+  for index, item in @items {
+    if has_free_lane or item.start <= start or not linked.has(index) {
+      expect after.placements[index]?.lane == before.placements[index]?.lane
+    }
+  }
+}
+
 fn Case.check(self) {
   layout = @layout()
   @check_clusters(layout)
@@ -232,23 +257,30 @@ test "every layout of four items in a short day follows the rules" {
   }
 }
 
-test "a new item moves no others if some lane is free all along it" (
+test "a new item moves only later ones in its cluster, and none if a lane is free all along it" (
   drawn: List<Drawn>,
   extra: Drawn,
   gap: Gap,
+  limit: Limit?,
 ) {
-  first = Case(drawn, gap, none)
-  before = first.layout()
-  var second = first.after(before)
-  second.items.push(Item { start: extra.start, end: extra.start + extra.length })
-  after = second.layout()
+  Case(drawn, gap, limit).check_adding(extra.start, extra.start + extra.length)
+}
 
-  added = drawn.size
-  in_its_way = first.indexes().filter(index => second.overlap(index, added))
-  lanes_in_its_way = Set.of(in_its_way.map(index => second.items[index].old_lane))
-  if lanes_in_its_way.size < after.clusters[after.cluster_of[added]].width {
-    for index in first.indexes() {
-      expect after.placements[index]?.lane == before.placements[index]?.lane
-    }
+// Generated lists are mostly short, and seldom have several items that start together and want the
+// same lanes.
+test "crowded days follow the rules, and stay put as items are added" {
+  var rng = random.new(each(0..20))
+  for _ in 0..25 {
+    items = List.filled_by(4 + rng.below(12), _ => {
+      start = rng.below(7)
+      old_lane = if rng.below(3) == 0 { none } else { some(rng.below(7) - 1) }
+      Item { start, end: start + rng.below(4), old_lane }
+    })
+
+    limit = if rng.below(3) == 0 { none } else { some(1 + rng.below(6)) }
+    day = Case { items, gap: rng.below(2), limit }
+    day.check()
+    start = rng.below(8) - 1
+    day.check_adding(start, start + rng.below(5))
   }
 }
