@@ -1,42 +1,153 @@
 // Arranges many items, in shapes that would be slow if each item looked at every lane or every
-// other item, and prints how long each took. An argument sets the number of items.
+// other item. It checks the answers and how the time grows, and prints how long each took. An
+// argument sets the number of items, which has to be a multiple of 256.
 
 import random
-import spanlanes { Item }
+import spanlanes { Item, Layout }
 
-fn check(shape: Str, take items: List<Item>, width: Int?) {
-  started = Clock.monotonic()
-  layout = spanlanes.arrange(items)
-  elapsed = Clock.monotonic() - started
+// One large list is timed against the same number of items in this many small ones. In O(n²) time
+// it would be 64 times as slow. In O(n log n) it's 1.5 times, or a few more with cache misses.
+const pieces = 64
+const max_slowdown = 12
 
-  widest = layout.clusters.map(cluster => cluster.width).max() else 0
-  if not layout.overflow.is_empty() { panic("items overflowed with no limit") }
-  if width is some(expected) and widest != expected { panic("the width is wrong") }
+type Shape =
+  | apart
+  | chain
+  | all_at_once
+  | nested
+  | stairs
+  | short_and_scattered
+  | long_and_scattered
+  | linked_by_gap
+  | wide_then_apart
+  | all_at_once_over_limit
+  | stairs_over_limit
+  | nested_from_one_lane
+  | all_at_once_from_one_lane
+  | every_lane_wanted
+  | scattered_with_everything
 
-  for index, placement in layout.placements { items[index].old_lane = placement?.lane }
-  restarted = Clock.monotonic()
-  again = spanlanes.arrange(items)
-  elapsed_again = Clock.monotonic() - restarted
-  if again.placements != layout.placements { panic("items moved from their old lanes") }
+// What to arrange, and what should come of it, where that's known.
+type Case {
+  items: List<Item>,
+  gap: Int = 0,
+  max_lanes: Int? = none,
+  width: Int? = none,
+  overflow: Int? = 0,
+}
 
-  Console.print("{shape}: {widest} lanes in {elapsed.ms()} ms, and {elapsed_again.ms()} ms again")
+fn span(start: Int, end: Int, old_lane: Int? = none) -> Item { Item { start, end, old_lane } }
+
+fn Shape.case(self, count: Int) -> Case {
+  (half, quarter) = (count / 2, count / 4)
+  match self {
+    :apart => Case { items: List.filled_by(count, i => span(i, i + 1)), width: 1 }
+    :chain => Case { items: List.filled_by(count, i => span(i, i + 2)), width: 2 }
+    :all_at_once => Case { items: List.filled(count, span(0, 1)), width: count }
+    :nested => Case { items: List.filled_by(count, i => span(-i, i + 1)), width: count }
+    :stairs => Case { items: List.filled_by(count, i => span(i, i + half)), width: half }
+    :short_and_scattered => Case { items: scattered(count, 60) }
+    :long_and_scattered => Case { items: scattered(count, count) }
+    :linked_by_gap => Case { items: List.filled_by(count, i => span(i, i)), gap: half, width: half }
+    :wide_then_apart => Case {
+      items: List.filled(half, span(-1, 0)) + List.filled_by(half, i => span(i, i + 1, i)),
+      width: half,
+    }
+    :all_at_once_over_limit => Case {
+      items: List.filled(count, span(0, 1)),
+      max_lanes: quarter,
+      width: quarter,
+      overflow: count - quarter,
+    }
+    :stairs_over_limit => Case {
+      items: List.filled_by(count, i => span(i, i + half)),
+      max_lanes: quarter,
+      width: quarter,
+      overflow: half,
+    }
+    :nested_from_one_lane => Case {
+      items: List.filled_by(count, i => span(-i, i + 1, 0)),
+      width: count,
+    }
+    :all_at_once_from_one_lane => Case { items: List.filled(count, span(0, 1, half)), width: count }
+    // The long items are new, and a short one comes back to each lane that they could take.
+    :every_lane_wanted => Case {
+      items: List.filled_by(half, i => span(i, count))
+        + List.filled_by(half, i => span(half + i, half + i + 1, i)),
+      max_lanes: half,
+      width: half,
+      overflow: half,
+    }
+    :scattered_with_everything => Case {
+      items: with_clashing_lanes(scattered(count, count), count / 16),
+      gap: count / 2,
+      max_lanes: count / 16,
+      width: count / 16,
+      overflow: none,
+    }
+  }
 }
 
 fn scattered(count: Int, longest: Int) -> List<Item> {
   var rng = random.new(1)
   List.filled_by(count, _ => {
     start = rng.below(10 * count)
-    Item { start, end: start + rng.below(longest) }
+    span(start, start + rng.below(longest))
   })
 }
 
+fn with_clashing_lanes(items: [Item], lanes: Int) -> List<Item> {
+  var rng = random.new(2)
+  items.map(item => span(item.start, item.end, rng.below(lanes)))
+}
+
+fn Case.check(self, layout: Layout) {
+  widest = layout.clusters.map(cluster => cluster.width).max() else 0
+  if @width is some(expected) and widest != expected { panic("the width is wrong") }
+  if @overflow is some(expected) and layout.overflow.size != expected {
+    panic("the wrong number of items overflowed")
+  }
+
+  var clear_from = List.filled(widest, Int.min_value())
+  for index in layout.clusters.flat_map(cluster => cluster.items) {
+    placed = layout.placements[index] else continue
+    Item { start, end, .. } = @items[index]
+    if start < clear_from[placed.lane] { panic("two items in a lane overlap") }
+    clear_from[placed.lane] = max(end + @gap, start + 1)
+  }
+}
+
+// Arranges the items, and again with their lanes passed back in. Returns how long the two took.
+fn Case.time(self) -> Duration {
+  started = Clock.monotonic()
+  layout = spanlanes.arrange(@items, @gap, @max_lanes)
+  var items = copy @items
+  for index, placement in layout.placements { items[index].old_lane = placement?.lane }
+  again = spanlanes.arrange(items, @gap, @max_lanes)
+  elapsed = Clock.monotonic() - started
+
+  @check(layout)
+  if again.placements != layout.placements { panic("items moved from their old lanes") }
+  elapsed
+}
+
+fn Shape.check_growth(self, count: Int) {
+  (large, small) = (@case(count), @case(count / pieces))
+
+  // A busy machine can spoil one timing, but slow code spoils them all.
+  for _ in 0..3 {
+    var in_pieces = 0s
+    for _ in 0..pieces { in_pieces += small.time() }
+    whole = large.time()
+    Console.print("{@name}: twice in {whole.ms()} ms, and in pieces in {in_pieces.ms()} ms")
+    if whole <= in_pieces * max_slowdown { return }
+  }
+
+  panic("the time grows too fast with the number of items")
+}
+
 fn main() {
-  count = if Env.args() is [arg] { arg.to_int() else panic("not a number") } else { 200_000 }
-  check("apart", List.filled_by(count, i => Item { start: i, end: i + 1 }), 1)
-  check("a chain", List.filled_by(count, i => Item { start: i, end: i + 2 }), 2)
-  check("all at once", List.filled(count, Item { start: 0, end: 1 }), count)
-  check("nested", List.filled_by(count, i => Item { start: -i, end: i + 1 }), count)
-  check("stairs", List.filled_by(count, i => Item { start: i, end: i + count / 2 }), count / 2)
-  check("short and scattered", scattered(count, 60), none)
-  check("long and scattered", scattered(count, count), none)
+  count = if Env.args() is [arg] { arg.to_int() else panic("not a number") } else { 204_800 }
+  if count <= 0 or count % (4 * pieces) != 0 { panic("not a multiple of 256") }
+  for shape in Shape.all { shape.check_growth(count) }
 }
