@@ -108,6 +108,50 @@ pub spec fn clusters_are_linked(items: [Item], gap: Int, layout: Layout) -> Bool
   }
 }
 
+// A cluster lists each item that cluster_of puts in it, once and in order of their starts, and no
+// others. So those of its items that have no placement are just its share of the overflow.
+pub spec fn clusters_list_items(items: [Item], layout: Layout) -> Bool {
+  require is_well_formed(items, layout)
+
+  (every index in 0..items.size { layout.clusters[layout.cluster_of[index]].items.has(index) })
+    and every number, cluster in layout.clusters {
+      (every index in cluster.items { index < items.size and layout.cluster_of[index] == number })
+        and every b in 0..cluster.items.size {
+          every a in 0..b {
+            cluster.items[a] != cluster.items[b]
+              and items[cluster.items[a]].start <= items[cluster.items[b]].start
+          }
+        }
+    }
+}
+
+// A cluster runs from the earliest start of its items to their latest end.
+pub spec fn clusters_span_items(items: [Item], layout: Layout) -> Bool {
+  require is_well_formed(items, layout)
+
+  (every index, item in items {
+    layout.clusters[layout.cluster_of[index]].start <= item.start
+      and item.end <= layout.clusters[layout.cluster_of[index]].end
+  })
+    and every number, cluster in layout.clusters {
+      (any index, item in items {
+        layout.cluster_of[index] == number and item.start == cluster.start
+      })
+        and any index, item in items {
+          layout.cluster_of[index] == number and item.end == cluster.end
+        }
+    }
+}
+
+// Clusters are in order of time, with the gap between them, so one is never drawn over another.
+pub spec fn clusters_are_apart(gap: Int, clusters: [Cluster]) -> Bool {
+  every b in 0..clusters.size {
+    every a in 0..b {
+      clusters[a].start < clusters[b].start and clusters[a].end + gap <= clusters[b].start
+    }
+  }
+}
+
 pub spec fn count_running(items: [Item], gap: Int, moment: Int) -> Int {
   items.count(item => is_running(item, gap, moment))
 }

@@ -2,7 +2,7 @@
 
 pub module
 
-part rules, proofs/clusters, proofs/layout, proofs/used
+part rules, proofs/clusters, proofs/described, proofs/layout, proofs/used
 
 import ./passes/clustering { Clustering, are_peaks, is_numbered, is_split, running_at }
 import ./passes/dealing { Turns, deal }
@@ -61,6 +61,9 @@ pub fn arrange(items: [Item], gap: Int = 0, max_lanes: Int? = none) -> Layout fa
   claim if succeeds { widens_fully(items, gap, result) }
   claim if succeeds { keeps_old_lanes(items, gap, result) }
   claim if succeeds { clusters_are_linked(items, gap, result) }
+  claim if succeeds { clusters_list_items(items, result) }
+  claim if succeeds { clusters_span_items(items, result) }
+  claim if succeeds { clusters_are_apart(gap, result.clusters) }
   claim if succeeds {
     needs_are_exact(items, gap, result) and widths_are_least(max_lanes, result)
   }
@@ -104,6 +107,9 @@ pub fn arrange(items: [Item], gap: Int = 0, max_lanes: Int? = none) -> Layout fa
   proof full_widening(items, gap, passes, layout)
   proof old_lanes_kept(items, gap, passes, layout)
   proof linked_clusters(items, gap, passes, clustering, layout)
+  proof listed_items(items, gap, passes, clustering, layout)
+  proof spanned_items(items, gap, passes, clustering, layout)
+  proof apart_clusters(items, gap, passes, clustering, layout)
   proof exact_needs(items, gap, passes, clustering, layout)
   proof every_lane_used(items, gap, passes, clustering, layout)
   proof overflow_is_forced(items, gap, max_lanes, passes, clustering, layout)
@@ -139,14 +145,25 @@ fn describe_clusters(
   proved require order.size == items.size and is_order(order)
   proved require clustering.cluster_of.size == order.size
   proved require is_numbered(clustering.cluster_of, clustering.peaks.size)
+  proved require every b in 0..order.size {
+    every a in 0..b { items[order[a]].start <= items[order[b]].start }
+  }
+
   claim result.size == clustering.peaks.size
   claim every number in 0..result.size {
     result[number].lanes_needed == clustering.peaks[number]
       and result[number].width == min(clustering.peaks[number], lane_limit)
   }
 
+  claim lists_turns(order, clustering.cluster_of, result)
+  claim spans_turns(items, order, clustering.cluster_of, result)
+
   var clusters = List<Cluster>()
   for turn, index in order {
+    invariant clusters.size == if turn == 0 { 0 } else { clustering.cluster_of[turn - 1] + 1 }
+    invariant lists_turns(order, clustering.cluster_of[..turn], clusters)
+    invariant spans_turns(items, order, clustering.cluster_of[..turn], clusters)
+
     Item { start, end, .. } = items[index]
     number = clustering.cluster_of[turn]
     if number == clusters.size {
