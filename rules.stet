@@ -2,6 +2,17 @@
 
 part of spanlanes
 
+// The input has the problem that's reported, and an item that's named is the first bad one.
+pub spec fn is_true_of(problem: Problem, items: [Item], gap: Int, max_lanes: Int?) -> Bool {
+  match problem {
+    :negative_gap => gap < 0
+    :negative_max_lanes => max_lanes is some(limit) and limit < 0
+    :ends_before_start(index) => index < items.size
+      and items[index].end < items[index].start
+      and every earlier in items[..index] { earlier.start <= earlier.end }
+  }
+}
+
 // Says whether two items are closer than the gap, so that they can't share a lane.
 pub spec fn overlap(a: Item, b: Item, gap: Int) -> Bool {
   is_running(a, gap, b.start) or is_running(b, gap, a.start)

@@ -53,6 +53,7 @@ Problem is Shown {
 // all taken when it starts.
 pub fn arrange(items: [Item], gap: Int = 0, max_lanes: Int? = none) -> Layout fails Problem {
   claim fails == (gap < 0 or (max_lanes else 0) < 0 or any item in items { item.end < item.start })
+  claim if fails Problem(problem) { is_true_of(problem, items, gap, max_lanes) }
   claim terminates
   claim never panics except ["deep recursion"]
   claim if succeeds { is_well_formed(items, result) }
