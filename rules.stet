@@ -82,8 +82,8 @@ pub spec fn finds_taken(items: [Item], gap: Int, layout: Layout, index: Int, lan
 }
 
 // An item is in its old lane, unless that's outside its cluster's width, or it's taken at the
-// item's start by one that started earlier or that had the lane too.
-pub spec fn keeps_old_lanes(items: [Item], gap: Int, layout: Layout) -> Bool {
+// item's start by one that started earlier, or that had the lane too and goes first.
+pub spec fn keeps_old_lanes(items: [Item], gap: Int, max_lanes: Int?, layout: Layout) -> Bool {
   require is_well_formed(items, layout)
 
   every index in 0..items.size {
@@ -91,7 +91,7 @@ pub spec fn keeps_old_lanes(items: [Item], gap: Int, layout: Layout) -> Bool {
         and 0 <= lane < layout.clusters[layout.cluster_of[index]].width {
       (layout.placements[index] is some(placed) and placed.lane == lane)
         or any other in 0..items.size {
-          other != index
+          goes_before(items, max_lanes, other, index)
             and layout.placements[other] is some(rival)
             and rival.lane == lane
             and is_running(items[other], gap, items[index].start)
@@ -119,9 +119,9 @@ pub spec fn clusters_are_linked(items: [Item], gap: Int, layout: Layout) -> Bool
   }
 }
 
-// A cluster lists each item that cluster_of puts in it, once and in order of their starts, and no
+// A cluster lists each item that cluster_of puts in it, once and in dealing order, and no
 // others. So those of its items that have no placement are just its share of the overflow.
-pub spec fn clusters_list_items(items: [Item], layout: Layout) -> Bool {
+pub spec fn clusters_list_items(items: [Item], max_lanes: Int?, layout: Layout) -> Bool {
   require is_well_formed(items, layout)
 
   (every index in 0..items.size { layout.clusters[layout.cluster_of[index]].items.has(index) })
@@ -129,8 +129,7 @@ pub spec fn clusters_list_items(items: [Item], layout: Layout) -> Bool {
       (every index in cluster.items { index < items.size and layout.cluster_of[index] == number })
         and every b in 0..cluster.items.size {
           every a in 0..b {
-            cluster.items[a] != cluster.items[b]
-              and items[cluster.items[a]].start <= items[cluster.items[b]].start
+            goes_before(items, max_lanes, cluster.items[a], cluster.items[b])
           }
         }
     }

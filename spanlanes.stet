@@ -6,7 +6,10 @@ part rules, proofs/clusters, proofs/described, proofs/layout, proofs/used
 
 import ./passes/clustering { Clustering, are_peaks, is_numbered, is_split, running_at }
 import ./passes/dealing { Turns, deal }
-import ./passes/sweep { Sweep, ends_batches, is_order, is_running, is_sweep, old_lane_within }
+import ./passes/sweep {
+  Sweep, ends_batches, goes_before, is_dealing_order, is_order, is_running, is_sweep,
+  old_lane_within,
+}
 import ./passes/widening { find_stops, is_stop }
 
 pub type Item = sweep.Item
@@ -60,9 +63,9 @@ pub fn arrange(items: [Item], gap: Int = 0, max_lanes: Int? = none) -> Layout fa
   claim if succeeds { lists_unplaced(result.placements, result.overflow) }
   claim if succeeds { has_no_collision(items, gap, result) }
   claim if succeeds { widens_fully(items, gap, result) }
-  claim if succeeds { keeps_old_lanes(items, gap, result) }
+  claim if succeeds { keeps_old_lanes(items, gap, max_lanes, result) }
   claim if succeeds { clusters_are_linked(items, gap, result) }
-  claim if succeeds { clusters_list_items(items, result) }
+  claim if succeeds { clusters_list_items(items, max_lanes, result) }
   claim if succeeds { clusters_span_items(items, result) }
   claim if succeeds { clusters_are_apart(gap, result.clusters) }
   claim if succeeds {
@@ -106,9 +109,9 @@ pub fn arrange(items: [Item], gap: Int = 0, max_lanes: Int? = none) -> Layout fa
   prove is_well_formed(items, layout)
   proof no_collision(items, gap, passes, layout)
   proof full_widening(items, gap, passes, layout)
-  proof old_lanes_kept(items, gap, passes, layout)
+  proof old_lanes_kept(items, gap, max_lanes, passes, layout)
   proof linked_clusters(items, gap, passes, clustering, layout)
-  proof listed_items(items, gap, passes, clustering, layout)
+  proof listed_items(items, gap, max_lanes, passes, clustering, layout)
   proof spanned_items(items, gap, passes, clustering, layout)
   proof apart_clusters(items, gap, passes, clustering, layout)
   proof exact_needs(items, gap, passes, clustering, layout)

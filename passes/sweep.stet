@@ -21,6 +21,32 @@ pub spec fn is_running(item: Item, gap: Int, moment: Int) -> Bool {
   moment == item.start or item.start <= moment < item.end + gap
 }
 
+pub spec fn had_lane_below(item: Item, max_lanes: Int?) -> Bool {
+  item.old_lane is some(lane) and 0 <= lane < (max_lanes else lane + 1)
+}
+
+// Says whether the item at index a is dealt before the one at b. The earlier goes first, then one
+// with an old lane that the limit allows, then the longer, and then the one that was given first.
+pub spec fn goes_before(items: [Item], max_lanes: Int?, a: Int, b: Int) -> Bool {
+  require 0 <= a < items.size and 0 <= b < items.size
+
+  if items[a].start != items[b].start {
+    items[a].start < items[b].start
+  } else if had_lane_below(items[a], max_lanes) != had_lane_below(items[b], max_lanes) {
+    had_lane_below(items[a], max_lanes)
+  } else if items[a].end != items[b].end {
+    items[a].end > items[b].end
+  } else {
+    a < b
+  }
+}
+
+pub spec fn is_dealing_order(items: [Item], max_lanes: Int?, order: [Size]) -> Bool {
+  (every index in order { index < items.size }) and every b in 0..order.size {
+    every a in 0..b { goes_before(items, max_lanes, order[a], order[b]) }
+  }
+}
+
 pub spec fn is_reach(reach: [Size]) -> Bool {
   every turn in 0..reach.size { turn < reach[turn] <= reach.size }
 }
@@ -73,6 +99,7 @@ pub spec fn is_sweep(items: [Item], gap: Int, order: [Size], reach: [Size]) -> B
 
 pub fn Sweep.new(items: [Item], gap: Int, max_lanes: Int?) -> Sweep {
   claim is_sweep(items, gap, result.order, result.reach)
+  claim is_dealing_order(items, max_lanes, result.order)
   claim ends_batches(items, result.order, result.batch_ends)
   claim is_batched(result.reach, result.batch_ends)
 
@@ -95,6 +122,7 @@ pub fn Sweep.new(items: [Item], gap: Int, max_lanes: Int?) -> Sweep {
 // before they do. After that the longer come first, and then those that were given first.
 fn dealing_order(items: [Item], max_lanes: Int?) -> List<Size> {
   claim result.size == items.size and is_order(result)
+  claim is_dealing_order(items, max_lanes, result)
   claim every b in 0..items.size {
     every a in 0..b { items[result[a]].start <= items[result[b]].start }
   }

@@ -54,13 +54,15 @@ spec fn spans_turns(items: [Item], order: [Size], cluster_of: [Size], clusters: 
 proof fn listed_items(
   items: [Item],
   gap: Int,
+  max_lanes: Int?,
   passes: Passes,
   clustering: Clustering,
   layout: Layout,
 ) {
   require has_clusters(items, gap, passes, clustering, layout)
   require lists_turns(passes.order, clustering.cluster_of, layout.clusters)
-  claim clusters_list_items(items, layout)
+  require is_dealing_order(items, max_lanes, passes.order)
+  claim clusters_list_items(items, max_lanes, layout)
 }
 
 proof fn spanned_items(

@@ -72,7 +72,7 @@ proof fn same_taken(items: [Item], gap: Int, passes: Passes, layout: Layout, ind
   }
 }
 
-proof fn old_lanes_kept(items: [Item], gap: Int, passes: Passes, layout: Layout) {
-  require is_assembled(items, gap, passes, layout)
-  claim keeps_old_lanes(items, gap, layout)
+proof fn old_lanes_kept(items: [Item], gap: Int, max_lanes: Int?, passes: Passes, layout: Layout) {
+  require is_assembled(items, gap, passes, layout), is_dealing_order(items, max_lanes, passes.order)
+  claim keeps_old_lanes(items, gap, max_lanes, layout)
 }
