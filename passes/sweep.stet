@@ -114,8 +114,41 @@ pub fn Sweep.new(items: [Item], gap: Int, max_lanes: Int?) -> Sweep {
     Size(starts.partition_point(start => start < clear))
   })
 
+  // The starts are sorted, so this search finds the end of a batch.
+  prove every own in starts { starts.is_partitioned(start => start <= own) }
   batch_ends = starts.map(own => Size(starts.partition_point(start => start <= own)))
+  proof batches_overlap_whole(items, gap, order, reach, batch_ends)
   Sweep { order, reach, batch_ends }
+}
+
+proof fn batches_overlap_whole(
+  items: [Item],
+  gap: Int,
+  order: [Size],
+  reach: [Size],
+  batch_ends: [Size],
+) {
+  require is_sweep(items, gap, order, reach), ends_batches(items, order, batch_ends)
+  claim is_batched(reach, batch_ends)
+
+  // Turns that start together have the same batch end.
+  prove every a in 0..items.size {
+    every b in 0..items.size {
+      if items[order[a]].start == items[order[b]].start { batch_ends[a] <= batch_ends[b] }
+    }
+  } by {
+    prove a < batch_ends[a] and items[order[batch_ends[a] - 1]].start <= items[order[b]].start
+  }
+
+  // What overlaps a turn overlaps the last of its batch too.
+  prove every turn in 0..items.size {
+    every other in 0..items.size {
+      if turn < reach[other] { batch_ends[turn] <= reach[other] }
+    }
+  } by {
+    last = batch_ends[turn] - 1
+    prove turn <= last and items[order[last]].start == items[order[turn]].start
+  }
 }
 
 // Of the items that start together, those with an old lane come first, so that a new one overflows
