@@ -33,6 +33,7 @@ type Board {
 pub fn deal(turns: Turns) -> List<Size?> {
   proved require turns.is_valid()
   claim turns.is_dealt(result)
+  claim every turn in 0..result.size { turns.got_best_lane(result, turn) }
 
   count = turns.reach.size
   var lanes = List<Size?>.filled(count, none), first = 0
@@ -43,6 +44,8 @@ pub fn deal(turns: Turns) -> List<Size?> {
     invariant every turn in first..count { lanes[turn] is none }
     invariant every turn in 0..first { turns.had_first_pick(lanes, turn) }
     invariant every turn in 0..first { turns.got_any_free_lane(lanes, turn) }
+    invariant every turn in 0..first { turns.got_best_lane(lanes, turn) }
+    invariant lists_returns(board.returning, turns.old_lanes, first)
     decreases count - first
 
     // A whole batch takes back its old lanes before any of it chooses another, which could be one
@@ -61,11 +64,18 @@ fn Board.give_old_lanes(edit self, turns: Turns, edit lanes: [Size?], first: Siz
   proved require turns.is_valid() and first < turns.reach.size and @is_at(turns, lanes, first)
   proved require every turn in 0..first { turns.batch_ends[turn] <= first }
   proved require every turn in first..lanes.size { lanes[turn] is none }
+  proved require lists_returns(@returning, turns.old_lanes, first)
+  claim lists_returns(@returning, turns.old_lanes, turns.batch_ends[first])
+  claim every turn in first..lanes.size {
+    lanes[turn] is none or lanes[turn] == turns.old_lanes[turn]
+  }
+
   claim @is_at(turns, lanes, first) and only_fills(old lanes, lanes, first, turns.batch_ends[first])
   claim every turn in first..turns.batch_ends[first] { turns.had_first_pick(lanes, turn) }
 
   for turn in first..turns.batch_ends[first] {
     invariant @is_at(turns, lanes, first) and only_fills(old lanes, lanes, first, turn)
+    invariant lists_returns(@returning, turns.old_lanes, turn)
     invariant every done in first..turn {
       lanes[done] is none or lanes[done] == turns.old_lanes[done]
     }
@@ -82,13 +92,22 @@ fn Board.give_old_lanes(edit self, turns: Turns, edit lanes: [Size?], first: Siz
 // Gives the rest of that batch the lanes that are left.
 fn Board.give_other_lanes(edit self, turns: Turns, edit lanes: [Size?], first: Size) {
   proved require turns.is_valid() and first < turns.reach.size and @is_at(turns, lanes, first)
+  proved require lists_returns(@returning, turns.old_lanes, turns.batch_ends[first])
+  proved require every turn in first..lanes.size {
+    lanes[turn] is none or lanes[turn] == turns.old_lanes[turn]
+  }
+
+  claim identical(@returning, old @returning)
   claim @is_at(turns, lanes, first) and only_fills(old lanes, lanes, first, turns.batch_ends[first])
   claim every turn in first..turns.batch_ends[first] { turns.got_any_free_lane(lanes, turn) }
+  claim every turn in first..turns.batch_ends[first] { turns.got_best_lane(lanes, turn) }
 
   for turn in first..turns.batch_ends[first] {
     invariant @is_at(turns, lanes, first) and only_fills(old lanes, lanes, first, turn)
     invariant every done in first..turn { turns.got_any_free_lane(lanes, done) }
+    invariant every done in first..turn { turns.got_best_lane(lanes, done) }
 
+    proof soonest_is_last(@returning, turns.old_lanes, turns.batch_ends[first])
     if lanes[turn] is not none { continue }
     lane = @choose(turns.widths[turn], turns.reach[turn]) else continue
     @hold(lane, turns.reach[turn])
@@ -102,9 +121,12 @@ fn Board.new(lane_count: Size, old_lanes: [Size?]) -> Board {
   }
 
   claim result.is_valid() and result.holds.size == 0 and result.free_until.size == lane_count
+  claim result.turn_count == old_lanes.size and lists_returns(result.returning, old_lanes, 0)
 
   var returning = List.filled(lane_count, List<Size>())
   for turn, old_lane in reverse old_lanes {
+    invariant returning.size == lane_count and lists_returns(returning, old_lanes, turn)
+
     if old_lane is some(lane) { returning[lane].push(turn) }
   }
 
@@ -117,7 +139,7 @@ fn Board.new(lane_count: Size, old_lanes: [Size?]) -> Board {
   }
 
   for lane in 0..lane_count {
-    invariant every done in 0..lane { board.free_until.values()[done] >= 0 }
+    invariant every done in 0..lane { board.free_until.values()[done] == board.soonest(done) }
 
     board.mark_free(lane)
   }
@@ -155,6 +177,8 @@ fn Board.release_ended(edit self, turn: Size) {
 fn Board.stop_saving(edit self, lane: Size) {
   proved require @is_valid() and lane < @free_until.size
   claim @is_valid() and @free_until.size == old @free_until.size and identical(@holds, old @holds)
+  spec list = old @returning[lane]
+  claim @returning == (old @returning).with_item_at(lane, list[..max(list.size - 1, 0)])
 
   _ = @returning[lane].pop()
   if @is_free(lane) { @mark_free(lane) }
@@ -166,6 +190,15 @@ fn Board.stop_saving(edit self, lane: Size) {
 fn Board.choose(self, width: Size, until: Size) -> Size? {
   proved require @is_valid() and width <= @free_until.size
   claim if result is some(lane) { lane < width and not @is_held(lane) }
+  claim if result is some(chosen) {
+    every lane in 0..width {
+      if min(@soonest(lane), until) > min(@soonest(chosen), until)
+          or (min(@soonest(lane), until) == min(@soonest(chosen), until) and lane < chosen) {
+        @is_held(lane)
+      }
+    }
+  }
+
   claim if result is none {
     every lane in 0..width { @is_held(lane) }
   }
