@@ -69,8 +69,16 @@ pub spec fn widens_fully(items: [Item], gap: Int, layout: Layout) -> Bool {
   }
 }
 
-// Says whether another item is running in this lane when the item at index starts.
-pub spec fn finds_taken(items: [Item], gap: Int, layout: Layout, index: Int, lane: Int) -> Bool {
+// Says whether another item is running in this lane when the item at index starts, and got there
+// first: by going before it, or by keeping its old lane.
+pub spec fn finds_taken(
+  items: [Item],
+  gap: Int,
+  max_lanes: Int?,
+  layout: Layout,
+  index: Int,
+  lane: Int,
+) -> Bool {
   require layout.placements.size == items.size and 0 <= index < items.size
 
   any other in 0..items.size {
@@ -78,6 +86,7 @@ pub spec fn finds_taken(items: [Item], gap: Int, layout: Layout, index: Int, lan
       and layout.placements[other] is some(placed)
       and placed.lane == lane
       and is_running(items[other], gap, items[index].start)
+      and (goes_before(items, max_lanes, other, index) or items[other].old_lane == lane)
   }
 }
 
@@ -97,6 +106,49 @@ pub spec fn keeps_old_lanes(items: [Item], gap: Int, max_lanes: Int?, layout: La
             and is_running(items[other], gap, items[index].start)
             and (items[other].start < items[index].start or items[other].old_lane == lane)
         }
+    }
+  }
+}
+
+// Says whether the other item had this lane last time, and starts while the item is running.
+pub spec fn comes_back(other: Item, lane: Int, item: Item, gap: Int) -> Bool {
+  other.old_lane == lane and item.start < other.start and is_running(item, gap, other.start)
+}
+
+// Says whether the item should take this lane rather than another. Best is the lowest lane that no
+// item comes back to while it runs, and after all of those, the one that's wanted last.
+pub spec fn is_better_lane(
+  items: [Item],
+  gap: Int,
+  max_lanes: Int?,
+  item: Item,
+  lane: Int,
+  than: Int,
+) -> Bool {
+  if any other in items { comes_back(other, than, item, gap) } {
+    any sooner in 0..items.size {
+      comes_back(items[sooner], than, item, gap) and every other in 0..items.size {
+        if comes_back(items[other], lane, item, gap) {
+          goes_before(items, max_lanes, sooner, other)
+        }
+      }
+    }
+  } else {
+    lane < than and every other in items { not comes_back(other, lane, item, gap) }
+  }
+}
+
+// An item that isn't in its old lane found each better lane than its own taken.
+pub spec fn picks_best_lanes(items: [Item], gap: Int, max_lanes: Int?, layout: Layout) -> Bool {
+  require is_well_formed(items, layout)
+
+  every index in 0..items.size {
+    if layout.placements[index] is some(placed) and items[index].old_lane != placed.lane {
+      every lane in 0..placed.width {
+        if is_better_lane(items, gap, max_lanes, items[index], lane, placed.lane) {
+          finds_taken(items, gap, max_lanes, layout, index, lane)
+        }
+      }
     }
   }
 }
@@ -204,7 +256,7 @@ pub spec fn overflows_only_when_full(
   every index in 0..items.size {
     if layout.placements[index] is none {
       max_lanes is some(limit)
-        and every lane in 0..limit { finds_taken(items, gap, layout, index, lane) }
+        and every lane in 0..limit { finds_taken(items, gap, max_lanes, layout, index, lane) }
     }
   }
 }

@@ -2,7 +2,7 @@
 
 pub module
 
-part rules, proofs/clusters, proofs/described, proofs/layout, proofs/used
+part rules, proofs/choices, proofs/clusters, proofs/described, proofs/layout, proofs/used
 
 import ./passes/clustering { Clustering, are_peaks, is_numbered, is_split, running_at }
 import ./passes/dealing { Turns, deal }
@@ -64,6 +64,7 @@ pub fn arrange(items: [Item], gap: Int = 0, max_lanes: Int? = none) -> Layout fa
   claim if succeeds { has_no_collision(items, gap, result) }
   claim if succeeds { widens_fully(items, gap, result) }
   claim if succeeds { keeps_old_lanes(items, gap, max_lanes, result) }
+  claim if succeeds { picks_best_lanes(items, gap, max_lanes, result) }
   claim if succeeds { clusters_are_linked(items, gap, result) }
   claim if succeeds { clusters_list_items(items, max_lanes, result) }
   claim if succeeds { clusters_span_items(items, result) }
@@ -111,6 +112,7 @@ pub fn arrange(items: [Item], gap: Int = 0, max_lanes: Int? = none) -> Layout fa
   proof full_widening(items, gap, passes, layout)
   proof old_lanes_kept(items, gap, max_lanes, passes, layout)
   proof linked_clusters(items, gap, passes, clustering, layout)
+  proof best_lanes_picked(items, gap, max_lanes, passes, layout)
   proof listed_items(items, gap, max_lanes, passes, clustering, layout)
   proof spanned_items(items, gap, passes, clustering, layout)
   proof apart_clusters(items, gap, passes, clustering, layout)

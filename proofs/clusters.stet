@@ -260,16 +260,16 @@ proof fn overflow_is_forced(
 ) {
   require is_assembled(items, gap, passes, layout),
     has_clusters(items, gap, passes, clustering, layout)
-  require widths_are_least(max_lanes, layout)
+  require widths_are_least(max_lanes, layout), is_dealing_order(items, max_lanes, passes.order)
   claim overflows_only_when_full(items, gap, max_lanes, layout)
 
   prove every index in 0..items.size {
     if layout.placements[index] is none {
       max_lanes is some(limit)
-        and every lane in 0..limit { finds_taken(items, gap, layout, index, lane) }
+        and every lane in 0..limit { finds_taken(items, gap, max_lanes, layout, index, lane) }
     }
   } by {
     full_means_busier(passes.turns, passes.lanes, passes.turn_of[index])
-    same_taken(items, gap, passes, layout, index)
+    same_taken(items, gap, max_lanes, passes, layout, index)
   }
 }

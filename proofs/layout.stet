@@ -63,11 +63,19 @@ proof fn full_widening(items: [Item], gap: Int, passes: Passes, layout: Layout) 
   claim widens_fully(items, gap, layout)
 }
 
-proof fn same_taken(items: [Item], gap: Int, passes: Passes, layout: Layout, index: Int) {
+proof fn same_taken(
+  items: [Item],
+  gap: Int,
+  max_lanes: Int?,
+  passes: Passes,
+  layout: Layout,
+  index: Int,
+) {
   require is_assembled(items, gap, passes, layout), 0 <= index < items.size
+  require is_dealing_order(items, max_lanes, passes.order)
   claim every lane in 0..passes.turns.widths[passes.turn_of[index]] {
     if passes.turns.is_taken(passes.lanes, passes.turn_of[index], lane) {
-      finds_taken(items, gap, layout, index, lane)
+      finds_taken(items, gap, max_lanes, layout, index, lane)
     }
   }
 }
