@@ -2,7 +2,14 @@
 
 pub module
 
-part rules, proofs/choices, proofs/clusters, proofs/described, proofs/layout, proofs/used
+part rules
+part stability
+part proofs/choices
+part proofs/clusters
+part proofs/described
+part proofs/layout
+part proofs/stable
+part proofs/used
 
 import ./passes/clustering { Clustering, are_peaks, is_numbered, is_split, running_at }
 import ./passes/dealing { Turns, deal }
