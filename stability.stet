@@ -36,3 +36,68 @@ pub proof fn redrawing_moves_nothing(items: [Item], next: [Item], gap: Int, max_
     same_placements(Redraw { items, next, gap, max_lanes, before, after })
   }
 }
+
+// Says whether no item that was placed in this lane overlaps the new one.
+pub spec fn is_clear(items: [Item], gap: Int, layout: Layout, new: Item, lane: Int) -> Bool {
+  every index in 0..items.size {
+    if lane_in(layout, index) == lane { not overlap(items[index], new, gap) }
+  }
+}
+
+// Says whether a lane of the new item's cluster, which may have grown, is clear all along it.
+pub spec fn has_clear_lane(
+  items: [Item],
+  next: [Item],
+  gap: Int,
+  before: Layout,
+  after: Layout,
+) -> Bool {
+  require next.size == items.size + 1 and is_well_formed(next, after)
+
+  any lane in 0..after.clusters[after.cluster_of[items.size]].width {
+    is_clear(items, gap, before, next[items.size], lane)
+  }
+}
+
+// If the new item has a clear lane, it's placed, and every other item has the same lane as before
+// or still overflows. If it hasn't, only items of its own cluster that start after it can move.
+pub spec fn disturbs_little(
+  items: [Item],
+  next: [Item],
+  gap: Int,
+  before: Layout,
+  after: Layout,
+) -> Bool {
+  require next.size == items.size + 1 and is_well_formed(next, after)
+
+  new = items.size
+  if has_clear_lane(items, next, gap, before, after) {
+    lane_in(after, new) is not none
+      and every index in 0..items.size { lane_in(after, index) == lane_in(before, index) }
+  } else {
+    every index in 0..items.size {
+      if items[index].start <= next[new].start or after.cluster_of[index] != after.cluster_of[new] {
+        lane_in(after, index) == lane_in(before, index)
+      }
+    }
+  }
+}
+
+// Passing the lanes back in, with one new item at the end, doesn't reshuffle the others.
+pub proof fn adding_disturbs_little(items: [Item], next: [Item], gap: Int, max_lanes: Int?) {
+  claim if arrange(items, gap, max_lanes) returns before
+      and passes_back(items, before, next)
+      and next.size == items.size + 1
+      and next[items.size].old_lane is none
+      and arrange(next, gap, max_lanes) returns after {
+    disturbs_little(items, next, gap, before, after)
+  }
+
+  if arrange(items, gap, max_lanes) returns before
+      and passes_back(items, before, next)
+      and next.size == items.size + 1
+      and next[items.size].old_lane is none
+      and arrange(next, gap, max_lanes) returns after {
+    little_is_disturbed(Redraw { items, next, gap, max_lanes, before, after })
+  }
+}

@@ -99,20 +99,85 @@ proof fn widths_only_grow(redraw: Redraw, index: Int) {
 
 spec fn Redraw.stays(self, index: Int) -> Bool { lane_in(@after, index) == lane_in(@before, index) }
 
+// Says whether the lanes were passed back in, with at most one new item after them.
+spec fn Redraw.is_passed_back(self) -> Bool {
+  @is_valid()
+    and passes_back(@items, @before, @next)
+    and @next.size <= @items.size + 1
+    and every new in @items.size..@next.size { @next[new].old_lane is none }
+}
+
+spec fn Redraw.must_stay(self, index: Int) -> Bool {
+  require @is_passed_back() and 0 <= index < @items.size
+
+  @next.size == @items.size
+    or @items[index].start <= @next[@items.size].start
+    or @after.cluster_of[index] != @after.cluster_of[@items.size]
+    or has_clear_lane(@items, @next, @gap, @before, @after)
+}
+
+// The clear lane is free and nothing comes back to it, so the new item takes one that's as good.
+proof fn new_item_keeps_clear(redraw: Redraw, clear: Int) {
+  spec items = redraw.items
+  spec new = redraw.next[items.size]
+
+  require redraw.is_passed_back(), redraw.next.size == items.size + 1
+  require 0 <= clear < width_in(redraw.after, items.size),
+    is_clear(items, redraw.gap, redraw.before, new, clear)
+  require every other in 0..items.size {
+    if items[other].start <= new.start { redraw.stays(other) }
+  }
+
+  claim lane_in(redraw.after, items.size) is some(lane)
+    and every other in redraw.next { not comes_back(other, lane, new, redraw.gap) }
+
+  Redraw { next, gap, max_lanes, after, .. } = redraw
+  prove not finds_taken(next, gap, max_lanes, after, items.size, clear)
+  prove every other in 0..next.size { not comes_back(next[other], clear, new, gap) }
+  prove after.placements[items.size] is some(placed)
+    and not is_better_lane(next, gap, max_lanes, new, clear, placed.lane)
+}
+
 // An item can only lose its lane to one that started earlier, and has moved or is new.
-proof fn placed_item_stays(redraw: Redraw, index: Int) {
+proof fn placed_item_stays(redraw: Redraw, index: Int, lane: Int) {
   spec items = redraw.items
   spec next = redraw.next
 
-  require redraw.is_valid(), passes_back(items, redraw.before, next), next.size == items.size
-  require 0 <= index < items.size, lane_in(redraw.before, index) is not none
+  require redraw.is_passed_back(), 0 <= index < items.size
+  require lane_in(redraw.before, index) == lane, redraw.must_stay(index)
   require every other in 0..items.size {
-    if items[other].start < items[index].start { redraw.stays(other) }
+    if items[other].start < items[index].start and redraw.must_stay(other) { redraw.stays(other) }
   }
 
   claim redraw.stays(index)
 
+  Redraw { gap, before, after, .. } = redraw
   widths_only_grow(redraw, index)
+  prove next[index].old_lane == lane and 0 <= lane < width_in(after, index)
+
+  // No old item is in its way.
+  prove every other in 0..items.size {
+    if other != index and overlap(next[other], next[index], gap) {
+      next[other].old_lane != lane
+        and (items[index].start <= items[other].start or lane_in(after, other) != lane)
+    }
+  } by {
+    prove lane_in(before, other) != lane
+    prove after.cluster_of[other] == after.cluster_of[index]
+  }
+
+  // Nor is the new one.
+  if next.size > items.size and comes_back(next[index], lane, next[items.size], gap) {
+    prove after.cluster_of[items.size] == after.cluster_of[index]
+    prove has_clear_lane(items, next, gap, before, after)
+    prove every clear in 0..width_in(after, items.size) {
+      if is_clear(items, gap, before, next[items.size], clear) {
+        lane_in(after, items.size) != lane
+      }
+    } by {
+      new_item_keeps_clear(redraw, clear)
+    }
+  }
 }
 
 // An item that overflowed finds the same items in every lane again.
@@ -134,35 +199,59 @@ proof fn overflow_stays(redraw: Redraw, index: Int) {
   }
 }
 
+// Goes through time, since whether an item stays depends only on those that start no later.
 proof fn all_stay_before(redraw: Redraw, moment: Int) {
   spec items = redraw.items
 
-  require redraw.is_valid(),
-    passes_back(items, redraw.before, redraw.next),
-    redraw.next.size == items.size
+  require redraw.is_passed_back()
   decreases moment - Int.min_value()
 
   claim every index in 0..items.size {
-    if items[index].start < moment { redraw.stays(index) }
+    if items[index].start < moment and redraw.must_stay(index) { redraw.stays(index) }
   }
 
   if moment > Int.min_value() {
     all_stay_before(redraw, moment - 1)
     prove every index in 0..items.size {
-      if items[index].start < moment and lane_in(redraw.before, index) is not none {
+      if items[index].start < moment
+          and redraw.must_stay(index)
+          and lane_in(redraw.before, index) is not none {
         redraw.stays(index)
       }
     } by {
-      placed_item_stays(redraw, index)
+      if lane_in(redraw.before, index) is some(lane) { placed_item_stays(redraw, index, lane) }
     }
 
     prove every index in 0..items.size {
-      if items[index].start < moment and lane_in(redraw.before, index) is none {
+      if items[index].start < moment
+          and redraw.must_stay(index)
+          and lane_in(redraw.before, index) is none {
         redraw.stays(index)
       }
     } by {
+      prove every other in 0..items.size {
+        if is_running(items[other], redraw.gap, items[index].start) {
+          redraw.after.cluster_of[other] == redraw.after.cluster_of[index]
+        }
+      }
+
       overflow_stays(redraw, index)
     }
+  }
+}
+
+proof fn little_is_disturbed(redraw: Redraw) {
+  require redraw.is_passed_back(), redraw.next.size == redraw.items.size + 1
+  claim disturbs_little(redraw.items, redraw.next, redraw.gap, redraw.before, redraw.after)
+
+  Redraw { items, next, gap, before, after, .. } = redraw
+  all_stay_before(redraw, Int.max_value() + 1)
+  prove every clear in 0..width_in(after, items.size) {
+    if is_clear(items, gap, before, next[items.size], clear) {
+      lane_in(after, items.size) is not none
+    }
+  } by {
+    new_item_keeps_clear(redraw, clear)
   }
 }
 
@@ -179,8 +268,7 @@ proof fn room_does_not_grow(redraw: Redraw, index: Int) {
 
 // With the same spans, either layout can be taken as the earlier, so what can't grow is equal.
 proof fn same_placements(redraw: Redraw) {
-  require redraw.is_valid(), passes_back(redraw.items, redraw.before, redraw.next)
-  require redraw.next.size == redraw.items.size
+  require redraw.is_passed_back(), redraw.next.size == redraw.items.size
   claim redraw.after.placements == redraw.before.placements
 
   Redraw { items, next, gap, max_lanes, before, after } = redraw
