@@ -1,6 +1,6 @@
 // Layouts that were worked out by hand.
 
-import spanlanes { Cluster, Item, Layout, arrange }
+import spanlanes { Cluster, Item, Layout, Problem, arrange }
 
 fn span(start: Int, end: Int) -> Item { Item { start, end } }
 fn was_in(lane: Int, start: Int, end: Int) -> Item { Item { start, end, old_lane: lane } }
@@ -125,6 +125,17 @@ test "an item that lost its lane doesn't take that of one that starts with it" {
 
 test "an item that starts earlier can push an old one into overflow" {
   expect lanes(arrange([span(0, 9), was_in(0, 1, 5)], max_lanes: 1)) == [0, none]
+}
+
+test "an item that overflowed can take a lane back, if it's passed in with a stale one" {
+  expect lanes(arrange([span(0, 9), was_in(0, 0, 5)], max_lanes: 1)) == [none, 0]
+  expect lanes(arrange([was_in(0, 0, 9), was_in(0, 0, 5)], max_lanes: 1)) == [0, none]
+}
+
+test "a problem says what's wrong" {
+  expect "{Problem.ends_before_start(3)}" == "item 3 ends before it starts"
+  expect "{Problem.negative_gap}" == "the gap is negative"
+  expect "{Problem.negative_max_lanes}" == "max_lanes is negative"
 }
 
 test "bad input is refused" {

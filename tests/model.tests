@@ -2,7 +2,7 @@
 // through time a unit at a time, and shares no code with the package.
 
 import random
-import spanlanes { Item, Layout, arrange }
+import spanlanes { Item, Layout, Placement, arrange }
 
 // The numbers are small, so that items often overlap, touch and tie.
 type Start = Int where -6 <= it <= 18
@@ -185,6 +185,11 @@ fn lanes_of(layout: Layout) -> List<Int?> {
   layout.placements.map(placement => placement.map(placed => Int(placed.lane)))
 }
 
+// The proofs about two layouts keep the items in one order, but a caller needn't.
+fn Case.placements_if_reversed(self) -> List<Placement?> {
+  arrange(@items.reversed(), @gap, @limit).placements.reversed()
+}
+
 // Returns the same items, each with its lane in this layout as its old lane.
 fn Case.after(self, layout: Layout) -> Case {
   var next = copy self
@@ -199,6 +204,7 @@ fn Case.check_adding(self, start: Int, end: Int) {
   var next = @after(before)
   next.items.push(Item { start, end })
   after = next.layout()
+  reordered = next.placements_if_reversed()
 
   added = @items.size
   in_its_way = @indexes()
@@ -206,12 +212,15 @@ fn Case.check_adding(self, start: Int, end: Int) {
     .filter_map(index => before.placements[index]?.lane)
 
   has_free_lane = Set.of(in_its_way).size < after.clusters[after.cluster_of[added]].width
-  if has_free_lane { expect after.placements[added] is not none }
+  if has_free_lane {
+    expect after.placements[added] is not none and reordered[added] is not none
+  }
 
   linked = next.linked(added)
   for index, item in @items {
     if has_free_lane or item.start <= start or not linked.has(index) {
       expect after.placements[index]?.lane == before.placements[index]?.lane
+      expect reordered[index]?.lane == before.placements[index]?.lane
     }
   }
 }
@@ -227,6 +236,7 @@ fn Case.check(self) {
 
   // Passing the lanes back in moves nothing.
   expect @after(layout).layout().placements == layout.placements
+  expect @after(layout).placements_if_reversed() == layout.placements
 }
 
 test "every layout follows the rules" (drawn: List<Drawn>, gap: Gap, limit: Limit?) {
