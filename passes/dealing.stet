@@ -44,8 +44,8 @@ pub fn deal(turns: Turns) -> List<Size?> {
     invariant every turn in first..count { lanes[turn] is none }
     invariant every turn in 0..first { turns.had_first_pick(lanes, turn) }
     invariant every turn in 0..first { turns.got_any_free_lane(lanes, turn) }
-    invariant every turn in 0..first { turns.got_best_lane(lanes, turn) }
-    invariant lists_returns(board.returning, turns.old_lanes, first)
+    invariant every turn in 0..first { turns.got_best_lane(lanes, turn) }  // Choices are final.
+    invariant lists_returns(board.returning, turns.old_lanes, first)  // Just those still to come.
     decreases count - first
 
     // A whole batch takes back its old lanes before any of it chooses another, which could be one
@@ -76,9 +76,6 @@ fn Board.give_old_lanes(edit self, turns: Turns, edit lanes: [Size?], first: Siz
   for turn in first..turns.batch_ends[first] {
     invariant @is_at(turns, lanes, first) and only_fills(old lanes, lanes, first, turn)
     invariant lists_returns(@returning, turns.old_lanes, turn)
-    invariant every done in first..turn {
-      lanes[done] is none or lanes[done] == turns.old_lanes[done]
-    }
 
     lane = turns.old_lanes[turn] else continue
     @stop_saving(lane)
@@ -125,8 +122,6 @@ fn Board.new(lane_count: Size, old_lanes: [Size?]) -> Board {
 
   var returning = List.filled(lane_count, List<Size>())
   for turn, old_lane in reverse old_lanes {
-    invariant returning.size == lane_count and lists_returns(returning, old_lanes, turn)
-
     if old_lane is some(lane) { returning[lane].push(turn) }
   }
 

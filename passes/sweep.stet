@@ -105,6 +105,8 @@ pub fn Sweep.new(items: [Item], gap: Int, max_lanes: Int?) -> Sweep {
 
   order = dealing_order(items, max_lanes)
   starts = order.map(index => items[index].start)
+
+  // The starts are sorted, so a binary search finds each turn's reach.
   prove every index in order {
     starts.is_partitioned(start => start < clear_from(items[index], gap))
   }

@@ -2,33 +2,6 @@
 
 part of spanlanes
 
-// The items that come back to a lane while a turn runs are the later batches' that it reaches.
-proof fn same_returns(
-  items: [Item],
-  gap: Int,
-  passes: Passes,
-  layout: Layout,
-  turn: Int,
-  lane: Int,
-) {
-  spec turns = passes.turns
-
-  require is_assembled(items, gap, passes, layout), clusters_are_linked(items, gap, layout)
-  require 0 <= turn < items.size, 0 <= lane < turns.widths[turn]
-
-  claim every later in 0..items.size {
-    comes_back(items[passes.order[later]], lane, items[passes.order[turn]], gap)
-      == (turns.batch_ends[turn] <= later < turns.reach[turn]
-        and turns.old_lanes[later] is some(its)
-        and its == lane)
-  }
-
-  // Turns that overlap have the same width, so the lane is in range for both.
-  prove every later in turn..turns.reach[turn] { turns.widths[later] == turns.widths[turn] } by {
-    prove layout.cluster_of[passes.order[later]] == layout.cluster_of[passes.order[turn]]
-  }
-}
-
 // A turn's run in a lane ends at the first item that comes back to it, if there is one.
 proof fn run_ends_at_return(
   items: [Item],
@@ -50,8 +23,6 @@ proof fn run_ends_at_return(
       run <= passes.turn_of[other] < passes.turns.reach[turn]
     }
   }
-
-  same_returns(items, gap, passes, layout, turn, lane)
 }
 
 proof fn better_lane_was_taken(

@@ -53,12 +53,7 @@ proof fn stays_linked(redraw: Redraw, first: Int, index: Int) {
   start = items[index].start
   if items.find_where(link => link.start < start and is_running(link, redraw.gap, start))
       is some(link) {
-    prove before.cluster_of[link] == before.cluster_of[index]
     stays_linked(redraw, first, link)
-    prove overlap(redraw.next[link], redraw.next[index], redraw.gap)
-  } else {
-    prove items[first].start == start
-    prove overlap(redraw.next[first], redraw.next[index], redraw.gap)
   }
 }
 
@@ -91,10 +86,7 @@ proof fn widths_only_grow(redraw: Redraw, index: Int) {
     stays_linked(redraw, first, index)
     stays_linked(redraw, first, busiest)
     counts_only_grow(items, next, gap, items[busiest].start, items.size)
-    prove is_running(next[busiest], gap, items[busiest].start)
   }
-
-  prove before.clusters[number].lanes_needed <= after.clusters[after.cluster_of[index]].lanes_needed
 }
 
 spec fn Redraw.stays(self, index: Int) -> Bool { lane_in(@after, index) == lane_in(@before, index) }
@@ -133,7 +125,6 @@ proof fn new_item_keeps_clear(redraw: Redraw, clear: Int) {
 
   Redraw { next, gap, max_lanes, after, .. } = redraw
   prove not finds_taken(next, gap, max_lanes, after, items.size, clear)
-  prove every other in 0..next.size { not comes_back(next[other], clear, new, gap) }
   prove after.placements[items.size] is some(placed)
     and not is_better_lane(next, gap, max_lanes, new, clear, placed.lane)
 }
@@ -161,9 +152,6 @@ proof fn placed_item_stays(redraw: Redraw, index: Int, lane: Int) {
       next[other].old_lane != lane
         and (items[index].start <= items[other].start or lane_in(after, other) != lane)
     }
-  } by {
-    prove lane_in(before, other) != lane
-    prove after.cluster_of[other] == after.cluster_of[index]
   }
 
   // Nor is the new one.
@@ -229,12 +217,6 @@ proof fn all_stay_before(redraw: Redraw, moment: Int) {
         redraw.stays(index)
       }
     } by {
-      prove every other in 0..items.size {
-        if is_running(items[other], redraw.gap, items[index].start) {
-          redraw.after.cluster_of[other] == redraw.after.cluster_of[index]
-        }
-      }
-
       overflow_stays(redraw, index)
     }
   }
@@ -275,10 +257,9 @@ proof fn same_placements(redraw: Redraw) {
   backward = Redraw { items: next, next: items, gap, max_lanes, before: after, after: before }
   all_stay_before(redraw, Int.max_value() + 1)
   prove every index in 0..items.size { after.placements[index] == before.placements[index] } by {
-    widths_only_grow(redraw, index)
+    widths_only_grow(redraw, index)  // With the next line, this shows that the widths are equal.
     widths_only_grow(backward, index)
     room_does_not_grow(redraw, index)
     room_does_not_grow(backward, index)
-    prove redraw.stays(index)
   }
 }
