@@ -7,6 +7,7 @@ Each has the answer that the package gives today.
 - **What does an item of no length take up?** The one unit at its start, or the breathing room if there is any. Otherwise two milestones at the same time would be drawn on top of each other.
 - **Which items overflow?** Those that find every lane taken when they start, even if they had a lane last time. That isn't always the fewest that could overflow.
 - **When is an old lane "free and in range"?** Free when the item starts, and below its cluster's width. So a cluster never stays wide just to keep an old lane.
+- **Does an old lane that's past its cluster's width count for anything?** The item can't keep it. But unless the limit rules that lane out, the item still goes before new ones that start with it.
 - **Which way does an item widen?** Only toward higher lanes, so that two items never want the same empty space.
 - **Do overflow items belong to clusters?** Yes, and they link them as any item does. So clusters don't change with the lane limit, and each can show its own "+3 more".
 
@@ -18,7 +19,10 @@ Each has the answer that the package gives today.
 5. An item keeps its old lane when that is free and in range.
 6. Two items share a cluster exactly when a chain of overlaps links them.
 7. An item can widen all the way to the next item in its way, or to its cluster's edge.
+8. A cluster lists each of its items once, and runs from their earliest start to their latest end. Clusters are in order of time.
+9. Passing a layout's lanes back in, with nothing else changed, moves nothing.
+10. If one item is added as well, no other changes lanes when a lane is free all along it. Otherwise only later items of its own cluster can.
 
 ## Other rules
 - Items are dealt in order of their starts. Of those that start together, all that can have their old lanes get them first. Among the rest, and between two that had the same lane, those with an old lane that the limit allows go first, then the longer, then those given first.
-- An item that can't have its old lane, or has none, takes the lowest free lane that no item comes back to while it runs. If there's no such lane, it takes the free one that's wanted last.
+- An item that can't have its old lane, or has none, takes the lowest free lane that no item comes back to while it runs. If there's no such lane, it takes the free one that's wanted last. If two are next wanted at the same time, that's the lane of the item that goes later.

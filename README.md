@@ -40,7 +40,7 @@ To draw an item across a column, start it at `lane / width` of the way across, a
 | You pass | What it means |
 |-|-|
 | `start`, `end` | Whole numbers in any unit, such as minutes or pixels. The end isn't included, so one item may start where another ends. An item of no length takes up the unit at its start. |
-| `old_lane` | The lane that the item had last time, if any. |
+| `old_lane` | The lane that the item had last time. Pass none if it's new or it overflowed, since a stale lane can push another item out. |
 | `gap` | The breathing room: the least distance between two items in a lane. Items that are closer count as overlapping. |
 | `max_lanes` | The most lanes to use, if there's a limit. |
 
@@ -51,22 +51,34 @@ To draw an item across a column, start it at `lane / width` of the way across, a
 | `clusters` | In order of time, each cluster's `start`, `end`, `width`, `lanes_needed` without a limit, and `items`, which include those that overflowed. |
 | `cluster_of` | For each item, its index in `clusters`. |
 
-It fails with a `Problem` if an item ends before it starts, or if `gap` or `max_lanes` is negative. It takes O(n log n) time however the items overlap, which was under a second for a million of them.
+It fails with a `Problem` if an item ends before it starts, or if `gap` or `max_lanes` is negative. It takes O(n log n) time however the items overlap, which was about a second for a million of them in the slowest shape tried.
 
 ## What's proved
-These hold for every input. rules.stet has their exact wording.
+These hold for every input. rules.stet has their exact wording, with the terms `is_running` and `goes_before` from passes/sweep.stet.
 - No two items in a lane overlap. Nor do any two collide when all of them are widened, and none leaves its cluster's width.
 - An item's room reaches its cluster's edge, or a lane with an item that it overlaps.
-- A cluster's width is the number of items at its busiest moment, counting the gap, or `max_lanes` if that's less. Each of those lanes is used.
-- Every item is either placed or listed once as overflow. It overflows only if there's a limit, and all of those lanes are taken when it starts.
-- An item gets its old lane, unless that's outside its cluster's width or the lane is in use at its start by an item that started earlier or had the same old lane.
+- A cluster's `lanes_needed` is the number of items at its busiest moment, counting the gap. Its width is that, or `max_lanes` if that's less, and each of those lanes is used.
+- Every item is either placed or listed once as overflow. It overflows only if there's a limit, and each of those lanes is in use at its start by an item that goes before it or is keeping its old lane.
+- An item gets its old lane, unless that's outside its cluster's width, or is in use at its start by an item that started earlier, or that had the same lane and goes before it.
+- An item that's placed, but not in an old lane of its own, takes the lowest free lane that no item comes back to while it runs. If there's no such lane, it takes the free one that's wanted last.
 - In `cluster_of`, two items share a cluster exactly when a chain of overlaps links them.
-- Only the input listed above is refused. Every call ends, and none panics unless memory or the stack runs out.
+- A cluster's `items` are just those that `cluster_of` puts in it, each once, in the order that they go. Its `start` and `end` are their earliest start and latest end. Clusters are in order of time, and at least the gap apart.
+- Only the input listed above is refused. The `Problem` is one that the input has, and an item that it names is the first bad one.
+- Every call ends, and none panics unless memory or the stack runs out.
+
+An item goes before another if it starts earlier. Of two that start together, it's the one with an old lane that the limit allows, then the longer, and then the one that was given first.
+
+stability.stet proves these of one layout and the next, with or without a lane limit.
+- Passing the lanes back in changes no item's lane, room or width, or whether it overflows.
+- Say that you also add one item, with no old lane, at the end of the list. If a lane within its cluster's new width is free all along it, it's placed, and no other item changes lanes or moves into or out of the overflow. Otherwise that can happen only to items of its own cluster that start after it. Widths and room may change either way.
+
+### Where the proofs stop
+- The two proofs about the next layout need the same times, gap and limit, the items in the same order, and every lane passed back, with none for an item that overflowed. No proof limits how many items move when you remove one, change its times, add several or change the limit, though each layout still follows the first list.
+- They assume that Stet's standard library, such as its sort and its heap, does what it claims.
 
 ## What's only tested
-- New items stay out of the lanes that others are coming back to. With no lane limit, adding one item moves no others if a lane is free all along it.
-- Passing a layout's lanes back in, with nothing else changed, moves nothing.
-- Which free lane an item takes, and which of the items that start together goes first.
-- The order of `clusters`, each one's `start`, `end` and `items`, and which `Problem` is reported.
+- The time. test/large.stet arranges about 200,000 items in 15 shapes, including gaps, lane limits and old lanes that clash. It fails if one large list takes over 12 times as long as 64 small ones with as many items in all. That catches quadratic time in those shapes, but wouldn't catch an extra factor of log n.
+- That the two rules about the next layout also hold if you reorder the items. The tests try them in reverse.
+- The text of each `Problem`, and the demo's drawing.
 
-The tests also check generated layouts against a slow model of the rules, and test/large.stet arranges 200,000 items in seven shapes.
+The tests also compare generated layouts, lane for lane, with a slow model of the rules. None of the rules above relies on a check at run time.
