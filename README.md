@@ -78,7 +78,7 @@ stability.stet proves these of one layout and the next, with or without a lane l
 
 ## What's only tested
 - The time. test/large.stet arranges about 200,000 items in 15 shapes, including gaps, lane limits and old lanes that clash. It fails if one large list takes over 12 times as long as 64 small ones with as many items in all. That catches quadratic time in those shapes, but wouldn't catch an extra factor of log n.
-- That the two rules about the next layout also hold if you reorder the items. The tests try them in reverse.
+- That the two rules about the next layout also hold if you reorder the items. The tests try them reversed and shuffled.
 - The text of each `Problem`, and the demo's drawing.
 
 The tests also compare generated layouts, lane for lane, with a slow model of the rules. None of the rules above relies on a check at run time.

@@ -185,9 +185,20 @@ fn lanes_of(layout: Layout) -> List<Int?> {
   layout.placements.map(placement => placement.map(placed => Int(placed.lane)))
 }
 
-// The proofs about two layouts keep the items in one order, but a caller needn't.
-fn Case.placements_if_reversed(self) -> List<Placement?> {
-  arrange(@items.reversed(), @gap, @limit).placements.reversed()
+// Returns where each item goes if they're given in this order.
+fn Case.placements_in(self, order: [Size]) -> List<Placement?> {
+  layout = arrange(order.map(index => @items[index]), @gap, @limit)
+  var placements = List<Placement?>.filled(order.size, none)
+  for at, index in order { placements[index] = layout.placements[at] }
+  placements
+}
+
+// The proofs about two layouts keep the items in one order, but a caller needn't. This returns the
+// placements with the items reversed, and with them shuffled.
+fn Case.placements_if_reordered(self) -> List<List<Placement?>> {
+  var rng = random.new(u64.wrap(@items.sum(item => item.end))), shuffled = @indexes()
+  rng.shuffle(edit shuffled)
+  [@placements_in(@indexes().reversed()), @placements_in(shuffled)]
 }
 
 // Returns the same items, each with its lane in this layout as its old lane.
@@ -204,7 +215,7 @@ fn Case.check_adding(self, start: Int, end: Int) {
   var next = @after(before)
   next.items.push(Item { start, end })
   after = next.layout()
-  reordered = next.placements_if_reversed()
+  outcomes = [after.placements] + next.placements_if_reordered()
 
   added = @items.size
   in_its_way = @indexes()
@@ -212,15 +223,13 @@ fn Case.check_adding(self, start: Int, end: Int) {
     .filter_map(index => before.placements[index]?.lane)
 
   has_free_lane = Set.of(in_its_way).size < after.clusters[after.cluster_of[added]].width
-  if has_free_lane {
-    expect after.placements[added] is not none and reordered[added] is not none
-  }
-
   linked = next.linked(added)
-  for index, item in @items {
-    if has_free_lane or item.start <= start or not linked.has(index) {
-      expect after.placements[index]?.lane == before.placements[index]?.lane
-      expect reordered[index]?.lane == before.placements[index]?.lane
+  for placements in outcomes {
+    if has_free_lane { expect placements[added] is not none }
+    for index, item in @items {
+      if has_free_lane or item.start <= start or not linked.has(index) {
+        expect placements[index]?.lane == before.placements[index]?.lane
+      }
     }
   }
 }
@@ -236,7 +245,9 @@ fn Case.check(self) {
 
   // Passing the lanes back in moves nothing.
   expect @after(layout).layout().placements == layout.placements
-  expect @after(layout).placements_if_reversed() == layout.placements
+  for placements in @after(layout).placements_if_reordered() {
+    expect placements == layout.placements
+  }
 }
 
 test "every layout follows the rules" (drawn: List<Drawn>, gap: Gap, limit: Limit?) {
@@ -278,19 +289,27 @@ test "a new item moves only later ones in its cluster, and none if a lane is fre
 
 // Generated lists are mostly short, and seldom have several items that start together and want the
 // same lanes.
+fn check_crowded_day(edit rng: random.Rng) {
+  items = List.filled_by(4 + rng.below(12), _ => {
+    start = rng.below(7)
+    old_lane = if rng.below(3) == 0 { none } else { some(rng.below(7) - 1) }
+    Item { start, end: start + rng.below(4), old_lane }
+  })
+
+  limit = if rng.below(3) == 0 { none } else { some(1 + rng.below(6)) }
+  day = Case { items, gap: rng.below(2), limit }
+  day.check()
+  start = rng.below(8) - 1
+  day.check_adding(start, start + rng.below(5))
+}
+
 test "crowded days follow the rules, and stay put as items are added" {
   var rng = random.new(each(0..20))
-  for _ in 0..25 {
-    items = List.filled_by(4 + rng.below(12), _ => {
-      start = rng.below(7)
-      old_lane = if rng.below(3) == 0 { none } else { some(rng.below(7) - 1) }
-      Item { start, end: start + rng.below(4), old_lane }
-    })
+  for _ in 0..25 { check_crowded_day(edit rng) }
+}
 
-    limit = if rng.below(3) == 0 { none } else { some(1 + rng.below(6)) }
-    day = Case { items, gap: rng.below(2), limit }
-    day.check()
-    start = rng.below(8) - 1
-    day.check_adding(start, start + rng.below(5))
-  }
+// Those days are the same in every run. With this seed, `stet test --for` keeps drawing new ones.
+test "a crowded day from any seed does too" (seed: u64) {
+  var rng = random.new(seed)
+  check_crowded_day(edit rng)
 }
