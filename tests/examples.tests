@@ -91,7 +91,7 @@ test "items keep their old lanes" {
   expect lanes(arrange([was_in(2, 0, 9), was_in(0, 1, 9), was_in(1, 2, 9)])) == [2, 0, 1]
 }
 
-test "an old lane that's out of range is ignored" {
+test "an old lane that's out of range isn't kept" {
   for lane in [-1, 1, Int.min_value(), Int.max_value()] {
     expect lanes(arrange([was_in(lane, 0, 5), span(7, 9), span(7, 9)])) == [0, 0, 1]
   }

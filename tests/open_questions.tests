@@ -1,0 +1,79 @@
+// The worst that today's answers to the open questions in NOTES.md can do. SPEC.md allows all of
+// it. If the owner chooses another answer, its test here should change.
+
+import spanlanes { Item, Layout, arrange }
+
+const many = 1000
+
+fn span(start: Int, end: Int) -> Item { Item { start, end } }
+fn was_in(lane: Int, start: Int, end: Int) -> Item { Item { start, end, old_lane: lane } }
+fn lanes(layout: Layout) -> List<Size?> { layout.placements.map(placement => placement?.lane) }
+
+// Returns meetings that start every 10 minutes, from minute 10 on.
+fn meetings(length: Int) -> List<Item> {
+  List.filled_by(many, index => span(10 + 10 * index, 10 + 10 * index + length))
+}
+
+// Lays the items out, and returns them with their lanes as their old lanes.
+fn drawn(items: [Item], max_lanes: Int? = none) -> List<Item> {
+  var next = copy items
+  for index, lane in lanes(arrange(items, max_lanes: max_lanes)) { next[index].old_lane = lane }
+  next
+}
+
+// Counts the items that had a lane, and now have another or none.
+fn count_moved(items: [Item]) -> Int {
+  var moved = 0
+  for index, lane in lanes(arrange(items)) {
+    if items[index].old_lane is some(was) and lane != Size(was) { moved += 1 }
+  }
+
+  moved
+}
+
+test "one long item that starts first can put all the others into overflow" {
+  items = drawn(meetings(10), max_lanes: 1) + [span(0, 20 * many)]
+  expect arrange(items, max_lanes: 1).overflow.size == many
+}
+
+test "removing an item can let in a hidden one, which hides all that were shown" {
+  items = drawn([span(0, 2), span(1, 20 * many)] + meetings(10), max_lanes: 1)
+  expect arrange(items, max_lanes: 1).overflow == [1]
+  expect arrange(items[1..], max_lanes: 1).overflow.size == many
+}
+
+test "a stretched item keeps its lane and moves all the others, unless it's passed as new" {
+  var items = drawn([span(0, 5)] + meetings(10))
+  items[0].end = 20 * many
+  expect count_moved(items) == many
+
+  items[0].old_lane = none
+  expect count_moved(items) == 0
+}
+
+test "removing an item can move a whole chain, where moving two items would do" {
+  var items = drawn([span(1, 4), span(1, 4), span(2, 11)] + meetings(15))
+  _ = items.remove(0)
+  expect count_moved(items) == many + 1
+
+  items[0].old_lane = 0
+  items[1].old_lane = 1
+  expect count_moved(items) == 0
+}
+
+test "an old lane past the cluster's width can cost another item its own" {
+  others = [span(0, 9), was_in(1, 4, 6)]
+  expect lanes(arrange([span(0, 2)] + others)) == [1, 0, 1]
+  expect lanes(arrange([was_in(2, 0, 2)] + others)) == [0, 1, 0]
+}
+
+test "an item in a high lane doesn't widen into an empty one below it" {
+  layout = arrange([span(0, 9), span(0, 2), span(0, 2), was_in(2, 5, 7)])
+  expect lanes(layout) == [0, 1, 2, 2]
+  expect layout.placements[3]?.room == 0
+}
+
+test "items of no length can share a lane when their starts are just the gap apart" {
+  expect lanes(arrange([span(5, 5), span(6, 6)], gap: 1)) == [0, 0]
+  expect lanes(arrange([span(5, 6), span(6, 7)], gap: 1)) == [0, 1]
+}
