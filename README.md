@@ -39,10 +39,10 @@ To draw an item across a column, start it at `lane / width` of the way across, a
 
 | You pass | What it means |
 |-|-|
-| `start`, `end` | Whole numbers in any unit, such as minutes or pixels. The end isn't included, so one item may start where another ends. An item of no length takes up the unit at its start. |
-| `old_lane` | The lane that the item had last time. Pass none if it's new or it overflowed, since a stale lane can push another item out. |
+| `start`, `end` | Whole numbers in any unit, such as minutes or pixels. The end isn't included, so one item may start where another ends. An item of no length takes up the unit at its start, which counts as part of any gap after it. |
+| `old_lane` | The lane that the item had last time. Pass none if it's new or it overflowed, since a stale lane can push another item out. If its times changed, passing none makes it look for a free lane, and not push later items out of its old one. |
 | `gap` | The breathing room: the least distance between two items in a lane. Items that are closer count as overlapping. |
-| `max_lanes` | The most lanes to use, if there's a limit. |
+| `max_lanes` | The most lanes to use, if there's a limit. They go to the items that start first, so one long item can hide many later ones, even those that were shown last time. |
 
 | You get | What it holds |
 |-|-|
@@ -60,7 +60,7 @@ These hold for every input. rules.stet has their exact wording, with the terms `
 - A cluster's `lanes_needed` is the number of items at its busiest moment, counting the gap. Its width is that, or `max_lanes` if that's less, and each of those lanes is used.
 - Every item is either placed or listed once as overflow. It overflows only if there's a limit, and each of those lanes is in use at its start by an item that goes before it or is keeping its old lane.
 - An item gets its old lane, unless that's outside its cluster's width, or is in use at its start by an item that started earlier, or that had the same lane and goes before it.
-- An item that's placed, but not in an old lane of its own, takes the lowest free lane that no item comes back to while it runs. If there's no such lane, it takes the free one that's wanted last.
+- An item that's placed, but not in an old lane of its own, takes the lowest free lane that isn't the old lane of a later item that it overlaps. If there's no such lane, it takes the free one that's wanted last.
 - In `cluster_of`, two items share a cluster exactly when a chain of overlaps links them.
 - A cluster's `items` are just those that `cluster_of` puts in it, each once, in the order that they go. Its `start` and `end` are their earliest start and latest end. Clusters are in order of time, and at least the gap apart.
 - Only the input listed above is refused. The `Problem` is one that the input has, and an item that it names is the first bad one.
@@ -70,14 +70,14 @@ An item goes before another if it starts earlier. Of two that start together, it
 
 stability.stet proves these of one layout and the next, with or without a lane limit.
 - Passing the lanes back in changes no item's lane, room or width, or whether it overflows.
-- Say that you also add one item, with no old lane, at the end of the list. If a lane within its cluster's new width is free all along it, it's placed, and no other item changes lanes or moves into or out of the overflow. Otherwise that can happen only to items of its own cluster that start after it. Widths and room may change either way.
+- Say that you also add one item, with no old lane, at the end of the list. If a lane within its cluster's new width is free all along it, it's placed, and no other item changes lanes or moves into or out of the overflow. Otherwise that can happen only to items of its own cluster that start after it. In both cases, widths and room may change.
 
 ### Where the proofs stop
-- The two proofs about the next layout need the same times, gap and limit, the items in the same order, and every lane passed back, with none for an item that overflowed. No proof limits how many items move when you remove one, change its times, add several or change the limit, though each layout still follows the first list.
-- They assume that Stet's standard library, such as its sort and its heap, does what it claims.
+- The two proofs about the next layout need the same times, gap and limit, the items in the same order, and every lane passed back, with none for an item that overflowed. If you remove an item, change its times, add several or change the limit, each layout still follows the first list, but no proof limits how many items move or overflow. It can be nearly all of a cluster, even where a few would do.
+- All of the proofs assume that Stet's standard library, such as its sort and its heap, does what it claims.
 
 ## What's only tested
-- The time. test/large.stet arranges about 200,000 items in 15 shapes, including gaps, lane limits and old lanes that clash. It fails if one large list takes over 12 times as long as 64 small ones with as many items in all. That catches quadratic time in those shapes, but wouldn't catch an extra factor of log n.
+- The time. test/large.stet arranges about 200,000 items in 15 shapes, including gaps, lane limits and old lanes that clash. It fails if one large list takes over 12 times as long as 64 small ones with as many items in all, in each of three tries. That catches quadratic time in those shapes, but wouldn't catch an extra factor of log n.
 - That the two rules about the next layout also hold if you reorder the items. The tests try them reversed and shuffled.
 - The text of each `Problem`, and the demo's drawing.
 
