@@ -1,5 +1,5 @@
-// The worst that today's answers to the open questions in NOTES.md can do. SPEC.md allows all of
-// it. If the owner chooses another answer, its test here should change.
+// The worst that the rules in NOTES.md can do when no priorities are given. The owner has accepted
+// all of it.
 
 import spanlanes { Item, Layout, arrange }
 
