@@ -37,12 +37,22 @@ pub data Cluster {
   items: List<Size>,   // The indexes of its items, in order of their starts.
 }
 
+// Overflow items that are linked by overlaps among themselves, counting the gap. It stands for one
+// "+N more" marker.
+pub data OverflowGroup {
+  start: Int,         // The earliest start of its items.
+  end: Int,           // The latest end of its items, without the gap.
+  cluster: Size,      // The index of the cluster that they're in.
+  items: List<Size>,  // The indexes of its items, in the order that the cluster lists them.
+}
+
 // An index is an item's position in the list that was arranged.
 pub data Layout {
   placements: List<Placement?>,  // For each item, where it goes, or none if it overflowed.
   overflow: List<Size>,  // The indexes of the items that found no lane, from lowest to highest.
   clusters: List<Cluster>,  // In order of time.
   cluster_of: List<Size>,  // For each item, its index in clusters.
+  overflow_groups: List<OverflowGroup> = [],  // In order of time.
 }
 
 // ends_before_start holds the index of the first such item.
@@ -111,6 +121,7 @@ pub fn arrange(items: [Item], gap: Int = 0, max_lanes: Int? = none) -> Layout fa
     overflow: unplaced(placements),
     clusters,
     cluster_of: turn_of.map(turn => clustering.cluster_of[turn]),
+    overflow_groups: group_overflow(items, order, reach, clustering.cluster_of, lanes),
   }
 
   spec passes = Passes { order, turn_of, turns, lanes, stops }
@@ -196,4 +207,30 @@ fn describe_clusters(
   }
 
   clusters
+}
+
+fn group_overflow(
+  items: [Item],
+  order: [Size],
+  reach: [Size],
+  cluster_of: [Size],
+  lanes: [Size?],
+) -> List<OverflowGroup> {
+  // group_reach is the first turn that no item of the last group overlaps.
+  var groups = List<OverflowGroup>(), group_reach = 0
+  for turn, index in order {
+    if lanes[turn] is not none { continue }
+
+    Item { start, end, .. } = items[index]
+    if turn >= group_reach {
+      groups.push(OverflowGroup { start, end, cluster: cluster_of[turn], items: [] })
+    }
+
+    edit group = groups[groups.size - 1]
+    group.end = max(group.end, end)
+    group.items.push(index)
+    group_reach = max(group_reach, reach[turn])
+  }
+
+  groups
 }

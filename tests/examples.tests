@@ -1,6 +1,6 @@
 // Layouts that were worked out by hand.
 
-import spanlanes { Cluster, Item, Layout, Problem, arrange }
+import spanlanes { Cluster, Item, Layout, OverflowGroup, Problem, arrange }
 
 fn span(start: Int, end: Int) -> Item { Item { start, end } }
 fn was_in(lane: Int, start: Int, end: Int) -> Item { Item { start, end, old_lane: lane } }
@@ -61,6 +61,25 @@ test "an item that finds every lane taken overflows, and blocks nothing" {
   expect lanes(layout) == [none, 0, 1, 0, 1]
   expect layout.overflow == [0]
   expect layout.clusters.map(cluster => (cluster.width, cluster.lanes_needed)) == [(2, 3)]
+}
+
+test "overflow is grouped by its own overlaps, and shown items don't link it" {
+  layout = arrange([span(0, 99), span(40, 50), span(10, 30), span(15, 20), span(25, 38)], 0, 1)
+  expect layout.overflow_groups == [
+    OverflowGroup { start: 10, end: 38, cluster: 0, items: [2, 3, 4] },
+    OverflowGroup { start: 40, end: 50, cluster: 0, items: [1] },
+  ]
+}
+
+test "the gap links overflow items, but isn't part of a group's end" {
+  items = [span(0, 99), span(10, 20), span(22, 30)]
+  expect arrange(items, gap: 2, max_lanes: 1).overflow_groups.size == 2
+  expect arrange(items, gap: 3, max_lanes: 1).overflow_groups
+    == [OverflowGroup { start: 10, end: 30, cluster: 0, items: [1, 2] }]
+}
+
+test "with no overflow there are no groups" {
+  expect arrange([span(0, 9), span(0, 9)], max_lanes: 2).overflow_groups.is_empty()
 }
 
 test "a limit may be 0, or far more than is needed" {

@@ -37,11 +37,13 @@ fn Case.overlap(self, a: Size, b: Size) -> Bool {
   @moments(a).any(moment => others.has(moment))
 }
 
-// Returns the items that a chain of overlaps links to this one, including itself.
-fn Case.linked(self, index: Size) -> List<Size> {
+fn Case.linked(self, index: Size) -> List<Size> { @linked_among(@indexes(), index) }
+
+// Returns the items that a chain of overlaps among these links to this one, including itself.
+fn Case.linked_among(self, others: [Size], index: Size) -> List<Size> {
   var found: List<Size> = [index], done = 0
   while done < found.size {
-    for other in @indexes() {
+    for other in others {
       if not found.has(other) and @overlap(found[done], other) { found.push(other) }
     }
 
@@ -73,6 +75,19 @@ fn Case.check_clusters(self, layout: Layout) {
     expect placed.all(placement => placement.width == cluster.width)
     expect placed.all(placement => placement.lane < cluster.width)
     expect Set.of(placed.map(placement => placement.lane)).size == cluster.width
+  }
+}
+
+fn Case.check_groups(self, layout: Layout) {
+  groups = layout.overflow_groups
+  expect groups.flat_map(group => group.items).sorted() == layout.overflow
+  expect groups.map(group => group.start).is_sorted()
+  for group in groups {
+    linked = @linked_among(layout.overflow, group.items[0])
+    expect group.items.sorted() == linked
+    expect group.items == layout.clusters[group.cluster].items.filter(index => linked.has(index))
+    expect group.start == linked.map(index => @items[index].start).min()
+    expect group.end == linked.map(index => @items[index].end).max()
   }
 }
 
@@ -238,6 +253,7 @@ fn Case.check(self) {
   layout = @layout()
   @check_clusters(layout)
   @check_lanes(layout)
+  @check_groups(layout)
   @check_widening(layout)
   @check_old_lanes(layout)
   expect lanes_of(layout) == @expected_lanes()
