@@ -13,6 +13,7 @@ part proofs/used
 
 import ./passes/clustering { Clustering, are_peaks, is_numbered, is_split, running_at }
 import ./passes/dealing { Turns, deal }
+import ./passes/ranking { find_left_out }
 import ./passes/sweep {
   Sweep, ends_batches, goes_before, is_dealing_order, is_order, is_running, is_sweep,
   old_lane_within,
@@ -69,8 +70,8 @@ Problem is Shown {
 }
 
 // Lays out items, which may be in any order. gap is the breathing room: the least distance from
-// one item's end to the next one's start in the same lane. An item overflows if max_lanes lanes are
-// all taken when it starts.
+// one item's end to the next one's start in the same lane. An item overflows only if, at some
+// moment along it, max_lanes lanes all hold items of its own priority or higher.
 pub fn arrange(items: [Item], gap: Int = 0, max_lanes: Int? = none) -> Layout fails Problem {
   claim fails == (gap < 0 or (max_lanes else 0) < 0 or any item in items { item.end < item.start })
   claim if fails Problem(problem) { is_true_of(problem, items, gap, max_lanes) }
@@ -104,7 +105,14 @@ pub fn arrange(items: [Item], gap: Int = 0, max_lanes: Int? = none) -> Layout fa
   Sweep { order, reach, batch_ends } = Sweep(items, gap, max_lanes)
   clustering = Clustering(reach)
   clusters = describe_clusters(items, order, clustering, lane_limit)
-  widths = clustering.cluster_of.map(number => clusters[number].width)
+  priorities = ranked_priorities(items, order, clustering.cluster_of, clusters)
+  left_out = find_left_out(reach, priorities, lane_limit)
+
+  // With no lanes to choose from, a turn that's left out overflows, and has no old lane to save.
+  widths = List.filled_by(order.size, turn => {
+    if left_out[turn] { Size(0) } else { clusters[clustering.cluster_of[turn]].width }
+  })
+
   old_lanes = List.filled_by(order.size, turn => old_lane_within(items[order[turn]], widths[turn]))
   turns = Turns { reach, batch_ends, widths, old_lanes }
   lanes = deal(turns)
@@ -207,6 +215,24 @@ fn describe_clusters(
   }
 
   clusters
+}
+
+// Returns each turn's priority, or none unless its cluster is ranked.
+fn ranked_priorities(
+  items: [Item],
+  order: [Size],
+  cluster_of: [Size],
+  clusters: [Cluster],
+) -> List<Int?> {
+  ranked = clusters.map(cluster => needs_ranking(items, cluster))
+  List.filled_by(order.size, turn => {
+    if ranked[cluster_of[turn]] { some(items[order[turn]].priority) } else { none }
+  })
+}
+
+fn needs_ranking(items: [Item], cluster: Cluster) -> Bool {
+  cluster.width < cluster.lanes_needed
+    and cluster.items.any(index => items[index].priority != items[cluster.items[0]].priority)
 }
 
 fn group_overflow(

@@ -9,6 +9,7 @@ pub data Item {
   start: Int,
   end: Int,
   old_lane: Int? = none,  // The lane that it had last time. It can't keep one that's out of range.
+  priority: Int = 0,      // Under a lane limit, higher priorities are shown first.
 }
 
 // Returns the item's old lane, if that's one of the first `width` lanes.

@@ -11,6 +11,7 @@ type Gap = Int where 0 <= it <= 3
 type Limit = Int where 0 <= it <= 5
 type OldLane = Int where -1 <= it <= 4
 type Drawn { start: Start, length: Length, old_lane: OldLane? }
+type Priority = Int where -1 <= it <= 2
 
 type Case { items: List<Item>, gap: Int, limit: Int? }
 
@@ -22,6 +23,16 @@ fn Case.new(drawn: [Drawn], gap: Int, limit: Limit?) -> Case {
   })
 
   Case { items, gap, limit: limit.map(lanes => Int(lanes)) }
+}
+
+fn Case.with_priorities(self, priority_of: fn(Size) -> Int) -> Case {
+  var next = copy self
+  for index in @indexes() { next.items[index].priority = priority_of(index) }
+  next
+}
+
+fn Case.of_ranked(drawn: [(Drawn, Priority)], gap: Int, limit: Limit?) -> Case {
+  Case(drawn.map(pair => pair.0), gap, limit).with_priorities(index => drawn[index].1)
 }
 
 fn Case.layout(self) -> Layout { arrange(@items, @gap, @limit) }
@@ -56,6 +67,27 @@ fn Case.linked_among(self, others: [Size], index: Size) -> List<Size> {
 fn Case.busiest(self, group: [Size]) -> Int {
   moments = group.flat_map(index => @moments(index))
   moments.map(moment => moments.count(other => other == moment)).max() else 0
+}
+
+fn Case.is_ranked(self, index: Size) -> Bool {
+  if @items.all(item => item.priority == @items[index].priority) { return false }
+  cluster = @linked(index)
+  @limit is some(limit)
+    and @busiest(cluster) > limit
+    and cluster.any(other => @items[other].priority != @items[index].priority)
+}
+
+// Returns the items of ranked clusters that aren't chosen to be shown.
+fn Case.left_out(self) -> List<Size> {
+  var chosen = List<Size>(), left_out = List<Size>()
+  for index in @dealing_order().sorted_by(index => -@items[index].priority) {
+    if not @is_ranked(index) { continue }
+    taken = chosen.flat_map(other => @moments(other))
+    is_full = @moments(index).any(moment => taken.count(other => other == moment) == @limit)
+    if is_full { left_out.push(index) } else { chosen.push(index) }
+  }
+
+  left_out
 }
 
 fn Case.check_clusters(self, layout: Layout) {
@@ -106,9 +138,21 @@ fn Case.check_lanes(self, layout: Layout) {
     if placement is some(placed) {
       expect not taken.has(placed.lane)
     } else {
-      expect @limit == taken.size
+      expect @limit == taken.size or @is_ranked(index)
+      expect @moments(index).any(moment => {
+        @limit == @lanes_held(layout, moment, @items[index].priority).size
+      })
     }
   }
+}
+
+// Returns the lanes that hold an item of at least this priority at this moment.
+fn Case.lanes_held(self, layout: Layout, moment: Int, priority: Int) -> Set<Size> {
+  holders = @indexes().filter(index => {
+    @items[index].priority >= priority and @moments(index).has(moment)
+  })
+
+  Set.of(holders.filter_map(index => layout.placements[index]?.lane))
 }
 
 fn Case.check_widening(self, layout: Layout) {
@@ -134,7 +178,9 @@ fn Case.check_widening(self, layout: Layout) {
 }
 
 fn Case.check_old_lanes(self, layout: Layout) {
+  left_out = @left_out()
   for index, item in @items {
+    if left_out.has(index) { continue }
     old_lane = item.old_lane else continue
     width = layout.clusters[layout.cluster_of[index]].width
     if not (0 <= old_lane < width) { continue }
@@ -155,7 +201,7 @@ fn Case.check_old_lanes(self, layout: Layout) {
 // one that was given first goes first.
 fn Case.dealing_order(self) -> List<Size> {
   @indexes().sorted_by(index => {
-    Item { start, end, old_lane } = @items[index]
+    Item { start, end, old_lane, .. } = @items[index]
     is_allowed = old_lane is some(lane) and 0 <= lane < (@limit else lane + 1)
     (start, not is_allowed, start - end)
   })
@@ -172,7 +218,8 @@ fn Case.free_lanes(self, lanes: [Int?], index: Size) -> List<Int> {
 
 // Deals the lanes as "Other rules" says.
 fn Case.expected_lanes(self) -> List<Int?> {
-  order = @dealing_order()
+  left_out = @left_out()
+  order = @dealing_order().filter(index => not left_out.has(index))
   var lanes = List<Int?>.filled(@items.size, none)
   for together in order.chunks_by(index => @items[index].start) {
     for index in together {
@@ -225,10 +272,10 @@ fn Case.after(self, layout: Layout) -> Case {
 
 // Lays the items out, and then again with one more, and checks which of them stayed where they
 // were.
-fn Case.check_adding(self, start: Int, end: Int) {
+fn Case.check_adding(self, start: Int, end: Int, priority: Int = 0) {
   before = @layout()
   var next = @after(before)
-  next.items.push(Item { start, end })
+  next.items.push(Item { start, end, priority })
   after = next.layout()
   outcomes = [after.placements] + next.placements_if_reordered()
 
@@ -239,11 +286,16 @@ fn Case.check_adding(self, start: Int, end: Int) {
 
   has_free_lane = Set.of(in_its_way).size < after.clusters[after.cluster_of[added]].width
   linked = next.linked(added)
+  outranks = @limit is not none and linked.any(index => next.items[index].priority < priority)
   for placements in outcomes {
     if has_free_lane { expect placements[added] is not none }
     for index, item in @items {
-      if has_free_lane or item.start <= start or not linked.has(index) {
+      if has_free_lane or (item.start <= start and not outranks) or not linked.has(index) {
         expect placements[index]?.lane == before.placements[index]?.lane
+      }
+
+      if item.priority > priority {
+        expect (placements[index] is none) == (before.placements[index] is none)
       }
     }
   }
@@ -258,6 +310,13 @@ fn Case.check(self) {
   @check_old_lanes(layout)
   expect lanes_of(layout) == @expected_lanes()
   expect layout.clusters.flat_map(cluster => cluster.items) == @dealing_order()
+
+  // Priorities never change the clusters, and change nothing at all unless one is ranked.
+  plain = @with_priorities(_ => 0).layout()
+  expect layout.clusters == plain.clusters and layout.cluster_of == plain.cluster_of
+  for index, placement in layout.placements {
+    expect placement == plain.placements[index] or @is_ranked(index)
+  }
 
   // Passing the lanes back in moves nothing.
   expect @after(layout).layout().placements == layout.placements
@@ -303,6 +362,18 @@ test "a new item moves only later ones in its cluster, and none if a lane is fre
   Case(drawn, gap, limit).check_adding(extra.start, extra.start + extra.length)
 }
 
+test "with priorities, every layout follows the rules, and a new item disturbs no more than it may" (
+  drawn: List<(Drawn, Priority)>,
+  extra: Drawn,
+  priority: Priority,
+  gap: Gap,
+  limit: Limit?,
+) {
+  day = Case.of_ranked(drawn, gap, limit)
+  day.check()
+  day.check_adding(extra.start, extra.start + extra.length, priority)
+}
+
 // Generated lists are mostly short, and seldom have several items that start together and want the
 // same lanes.
 fn check_crowded_day(edit rng: random.Rng) {
@@ -317,6 +388,13 @@ fn check_crowded_day(edit rng: random.Rng) {
   day.check()
   start = rng.below(8) - 1
   day.check_adding(start, start + rng.below(5))
+
+  // The new item may bring a cluster its first other priority, or join one that has several.
+  day.check_adding(start, start + rng.below(5), rng.below(3) - 1)
+  levels = 2 + rng.below(4)
+  ranked = day.with_priorities(_ => rng.below(levels))
+  ranked.check()
+  ranked.check_adding(start, start + rng.below(5), rng.below(levels + 2) - 1)
 }
 
 test "crowded days follow the rules, and stay put as items are added" {

@@ -1,0 +1,118 @@
+// Layouts with priorities that were worked out by hand. The first eight are the owner's own.
+
+import spanlanes { Cluster, Item, Layout, OverflowGroup, arrange }
+
+fn span(start: Int, end: Int, priority: Int = 0, old_lane: Int? = none) -> Item {
+  Item { start, end, old_lane, priority }
+}
+
+fn group(start: Int, end: Int, cluster: Size, items: [Size]) -> OverflowGroup {
+  OverflowGroup { start, end, cluster, items }
+}
+
+fn lanes(layout: Layout) -> List<Size?> { layout.placements.map(placement => placement?.lane) }
+fn rooms(layout: Layout) -> List<Size?> { layout.placements.map(placement => placement?.room) }
+
+test "an all-day block with a low priority gives way to the meetings" {
+  items = [span(0, 480, priority: -1), span(60, 120), span(120, 180), span(300, 330)]
+  layout = arrange(items, max_lanes: 1)
+  expect lanes(layout) == [none, 0, 0, 0] and rooms(layout) == [none, 0, 0, 0]
+  expect layout.overflow == [0]
+  expect layout.clusters
+    == [Cluster { start: 0, end: 480, width: 1, lanes_needed: 2, items: [0, 1, 2, 3] }]
+  expect layout.overflow_groups == [group(0, 480, 0, [0])]
+}
+
+test "an item that overflows never keeps another out" {
+  items = [span(0, 30), span(20, 60, priority: 1), span(50, 90, priority: 2)]
+  layout = arrange(items, max_lanes: 1)
+  expect lanes(layout) == [0, none, 0] and rooms(layout) == [0, none, 0]
+  expect layout.overflow == [1]
+  expect layout.overflow_groups == [group(20, 60, 0, [1])]
+}
+
+test "an old lane doesn't save an item from a higher priority, which only matters under a limit" {
+  items = [span(0, 60, old_lane: 0), span(10, 70, old_lane: 1), span(30, 50, priority: 5)]
+  layout = arrange(items, max_lanes: 2)
+  expect lanes(layout) == [0, none, 1] and rooms(layout) == [0, none, 0]
+  expect layout.overflow == [1]
+
+  unlimited = arrange(items)
+  expect lanes(unlimited) == [0, 1, 2] and rooms(unlimited) == [0, 0, 0]
+  expect unlimited.overflow_groups.is_empty()
+}
+
+test "an item that fits is shown, even if one of higher priority has to move for it" {
+  items = [
+    span(0, 20, priority: 1, old_lane: 0),
+    span(40, 60, priority: 1, old_lane: 1),
+    span(10, 50),
+    span(15, 45, priority: -1),
+  ]
+
+  layout = arrange(items, max_lanes: 2)
+  expect lanes(layout) == [0, 0, 1, none] and rooms(layout) == [0, 0, 0, none]
+  expect layout.overflow == [3]
+}
+
+test "priorities count the gap, and items of no length" {
+  items = [span(0, 30), span(33, 60, priority: 1), span(65, 65), span(65, 65, priority: 2)]
+  layout = arrange(items, gap: 5, max_lanes: 1)
+  expect lanes(layout) == [none, 0, none, 0] and rooms(layout) == [none, 0, none, 0]
+  expect layout.overflow == [0, 2]
+  expect layout.overflow_groups == [group(0, 30, 0, [0]), group(65, 65, 1, [2])]
+}
+
+test "a cluster can have several groups" {
+  items = [
+    span(0, 480, priority: 1),
+    span(60, 120),
+    span(90, 150),
+    span(150, 180),
+    span(600, 660),
+    span(600, 630),
+  ]
+
+  layout = arrange(items, max_lanes: 1)
+  expect lanes(layout) == [0, none, none, none, 0, none]
+  expect rooms(layout) == [0, none, none, none, 0, none]
+  expect layout.overflow_groups
+    == [group(60, 150, 0, [1, 2]), group(150, 180, 0, [3]), group(600, 630, 1, [5])]
+}
+
+test "a tie goes to an item with an old lane, and a group lists its items as the cluster does" {
+  items = [span(0, 60), span(0, 30, old_lane: 1), span(0, 90), span(10, 20, priority: 1)]
+  layout = arrange(items, max_lanes: 2)
+  expect lanes(layout) == [none, 1, none, 0] and rooms(layout) == [none, 0, none, 0]
+  expect layout.overflow == [0, 2]
+  expect layout.overflow_groups == [group(0, 90, 0, [2, 0])]
+}
+
+test "a cluster with just one priority is laid out as if it had none" {
+  items = [span(0, 10, 7, old_lane: 0), span(5, 20, 7, old_lane: 0), span(5, 8, 7, old_lane: 1)]
+  layout = arrange(items, max_lanes: 2)
+  expect lanes(layout) == [0, none, 1] and rooms(layout) == [0, none, 0]
+  expect layout.overflow == [1]
+
+  // Another priority changes that only if it's in the same cluster.
+  expect lanes(arrange(items + [span(20, 30)], max_lanes: 2)) == [0, none, 1, 0]
+  expect lanes(arrange(items + [span(19, 30)], max_lanes: 2)) == [0, 1, none, 0]
+}
+
+test "a shown item doesn't stay out of the old lane of one that overflows" {
+  items = [span(0, 9, priority: 1), span(1, 9, priority: 1), span(2, 9, old_lane: 0)]
+  expect lanes(arrange(items, max_lanes: 2)) == [0, 1, none]
+}
+
+test "a shown item widens over one that overflows" {
+  items = [span(0, 9, priority: 1), span(0, 9, priority: 1), span(5, 30), span(20, 25)]
+  expect rooms(arrange(items, max_lanes: 2)) == [0, 0, none, 1]
+}
+
+test "a priority may be any Int" {
+  (low, high) = (Int.min_value(), Int.max_value())
+  items = [low, low + 1, 0, high - 1, high].map(priority => span(0, 9, priority))
+  for limit in 0..=5 {
+    expect arrange(items, max_lanes: limit).overflow == List.filled_by(5 - limit, at => Size(at))
+  }
+}
