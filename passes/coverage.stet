@@ -27,6 +27,8 @@ fn most_in(nodes: [Node]) -> Int {
 }
 
 fn add_range(edit nodes: [Node], from: Size, to: Size) {
+  decreases nodes.size
+
   if from >= min(to, nodes.size) { return }
 
   root = nodes.size / 2
@@ -44,6 +46,8 @@ fn add_range(edit nodes: [Node], from: Size, to: Size) {
 }
 
 fn range_reaches(nodes: [Node], from: Size, to: Size, least: Int) -> Bool {
+  decreases nodes.size
+
   if from >= min(to, nodes.size) or most_in(nodes) < least { return false }
   if from == 0 and to >= nodes.size { return true }
 

@@ -26,6 +26,11 @@ type Shape =
   | all_at_once_from_one_lane
   | every_lane_wanted
   | scattered_with_everything
+  | ranked_in_three_lanes
+  | ranked_in_many_lanes
+  | ranked_from_the_inside
+  | ranked_in_small_clusters
+  | ranked_in_many_groups
 
 // What to arrange, and what should come of it, where that's known.
 type Case {
@@ -34,6 +39,7 @@ type Case {
   max_lanes: Int? = none,
   width: Int? = none,
   overflow: Int? = 0,
+  groups: Int? = none,
 }
 
 fn span(start: Int, end: Int, old_lane: Int? = none) -> Item { Item { start, end, old_lane } }
@@ -85,6 +91,40 @@ fn Shape.case(self, count: Int) -> Case {
       width: count / 16,
       overflow: none,
     }
+    :ranked_in_three_lanes => Case {
+      items: with_shuffled_priorities(List.filled_by(count, i => span(i, i + 50))),
+      max_lanes: 3,
+      width: 3,
+      overflow: none,
+    }
+    :ranked_in_many_lanes => Case {
+      items: with_shuffled_priorities(scattered(count, 10 * count)),
+      max_lanes: count / 10,
+      width: count / 10,
+      overflow: none,
+    }
+    :ranked_from_the_inside => Case {
+      items: List.filled_by(count, i => Item { start: -i, end: i + 1, priority: -i }),
+      max_lanes: half,
+      width: half,
+      overflow: half,
+      groups: 1,
+    }
+    :ranked_in_small_clusters => Case {
+      items: with_shuffled_priorities(List.filled_by(count, i => span(i / 4, i / 4 + 1))),
+      max_lanes: 3,
+      width: 3,
+      overflow: quarter,
+      groups: quarter,
+    }
+    :ranked_in_many_groups => Case {
+      items: List.filled_by(count - 1, i => span(i, i + 1))
+        + [Item { start: 1, end: count, priority: 1 }],
+      max_lanes: 1,
+      width: 1,
+      overflow: count - 2,
+      groups: count - 2,
+    }
   }
 }
 
@@ -101,11 +141,24 @@ fn with_clashing_lanes(items: [Item], lanes: Int) -> List<Item> {
   items.map(item => span(item.start, item.end, rng.below(lanes)))
 }
 
+// Gives each item a different priority.
+fn with_shuffled_priorities(items: [Item]) -> List<Item> {
+  var rng = random.new(3), priorities = List.filled_by(items.size, index => index)
+  rng.shuffle(edit priorities)
+  List.filled_by(items.size, index => Item { ..items[index], priority: priorities[index] })
+}
+
 fn Case.check(self, layout: Layout) {
   widest = layout.clusters.map(cluster => cluster.width).max() else 0
   if @width is some(expected) and widest != expected { panic("the width is wrong") }
   if @overflow is some(expected) and layout.overflow.size != expected {
     panic("the wrong number of items overflowed")
+  }
+
+  groups = layout.overflow_groups
+  if @groups is some(expected) and groups.size != expected { panic("the groups are wrong") }
+  if groups.flat_map(group => group.items).sorted() != layout.overflow {
+    panic("the groups don't hold just the overflow")
   }
 
   var clear_from = List.filled(widest, Int.min_value())
