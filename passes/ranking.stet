@@ -4,19 +4,90 @@
 // each turn, where an item counts from its own turn up to its reach.
 
 import ./coverage { Coverage }
+import ./sweep { is_reach }
+
+// Says whether turn a is considered before turn b.
+pub spec fn outranks(priorities: [Int?], a: Int, b: Int) -> Bool {
+  require 0 <= a < priorities.size and 0 <= b < priorities.size
+
+  priorities[a] is some(first)
+    and priorities[b] is some(second)
+    and (first > second or (first == second and a < b))
+}
+
+// Which turns are left out, along with all that the choice depends on.
+pub spec data Choice { reach: [Size], priorities: [Int?], limit: Int, left_out: [Bool] }
+
+// Says whether this turn was chosen to be shown, and is running at the turn `at`.
+pub spec fn Choice.covers(self, turn: Int, at: Int) -> Bool {
+  0 <= turn < min(@reach.size, min(@priorities.size, @left_out.size))
+    and @priorities[turn] is not none
+    and not @left_out[turn]
+    and turn <= at < @reach[turn]
+}
+
+pub spec fn Choice.load(self, at: Int) -> Int {
+  range_list(0, @reach.size).count(turn => @covers(turn, at))
+}
+
+// Says whether the limit is filled at the turn `at`, all by turns that outrank this one.
+pub spec fn Choice.is_full_for(self, turn: Int, at: Int) -> Bool {
+  require 0 <= turn < @priorities.size
+
+  @load(at) == @limit and every other in 0..@priorities.size {
+    if @covers(other, at) { outranks(@priorities, other, turn) }
+  }
+}
+
+// The turns that are shown never exceed the limit, and each that's left out found it filled.
+pub spec fn Choice.is_valid(self) -> Bool {
+  @priorities.size == @reach.size
+    and @left_out.size == @reach.size
+    and (every at in 0..@reach.size { @load(at) <= @limit })
+    and every turn in 0..@reach.size {
+      if @left_out[turn] {
+        @priorities[turn] is not none and any at in turn..@reach[turn] { @is_full_for(turn, at) }
+      }
+    }
+}
 
 // Returns, for each turn, whether it's left out. A turn has no priority here unless its cluster is
 // ranked, and then it takes no part.
 pub fn find_left_out(reach: [Size], priorities: [Int?], limit: Size) -> List<Bool> {
+  proved require is_reach(reach) and priorities.size == reach.size
+  claim Choice { reach, priorities, limit, left_out: result }.is_valid()
+
   var left_out = priorities.map(priority => priority is not none)
   ranking = highest_first(priorities)
   if ranking.is_empty() { return left_out }
 
   var shown = Coverage(reach.size)
-  for turn in ranking {
+  for done, turn in ranking {
+    spec choice = Choice { reach, priorities, limit, left_out }
+
+    invariant left_out.size == reach.size and shown.size() == reach.size
+    invariant every other in 0..reach.size {
+      if left_out[other] { priorities[other] is not none }
+    }
+
+    invariant every at in 0..reach.size { shown.count(at) == choice.load(at) <= limit }
+    invariant every later in done..ranking.size { left_out[ranking[later]] }
+    invariant every earlier in 0..done {
+      if left_out[ranking[earlier]] {
+        any at in ranking[earlier]..reach[ranking[earlier]] {
+          choice.is_full_for(ranking[earlier], at)
+        }
+      }
+    }
+
+    prove every other in 0..reach.size {
+      if priorities[other] is not none and not left_out[other] { outranks(priorities, other, turn) }
+    }
+
     if shown.reaches(turn, reach[turn], limit) { continue }
     shown.add(turn, reach[turn])
     left_out[turn] = false
+    proof showing_adds_one(choice, Choice { reach, priorities, limit, left_out }, turn)
   }
 
   left_out
@@ -24,12 +95,43 @@ pub fn find_left_out(reach: [Size], priorities: [Int?], limit: Size) -> List<Boo
 
 // Returns the turns that have a priority. The sort is stable, so ties are left in dealing order.
 fn highest_first(priorities: [Int?]) -> List<Size> {
+  claim every turn in result { turn < priorities.size and priorities[turn] is not none }
+  claim every turn in 0..priorities.size { priorities[turn] is none or result.has(turn) }
+  claim every b in 0..result.size {
+    every a in 0..b { outranks(priorities, result[a], result[b]) }
+  }
+
   var ranked = List<(Int, Size)>()
   for turn, priority in priorities {
+    invariant every pair in ranked { pair.1 < turn and priorities[pair.1] == pair.0 }
+    invariant every done in 0..turn {
+      if priorities[done] is some(value) { ranked.has((value, done)) }
+    }
+
+    invariant every b in 0..ranked.size {
+      every a in 0..b { ranked[a].1 < ranked[b].1 }
+    }
+
     if priority is some(value) { ranked.push((value, turn)) }
   }
 
   // This reverses the order as negating would, but can't overflow.
   ranked.sort_by_int(((priority, _)) => -1 - priority)
   ranked.map(((_, turn)) => turn)
+}
+
+proof fn showing_adds_one(before: Choice, after: Choice, turn: Int) {
+  require before.priorities.size == before.reach.size, before.left_out.size == before.reach.size
+  require 0 <= turn < before.reach.size, before.priorities[turn] is not none, before.left_out[turn]
+  require after == Choice { ..before, left_out: before.left_out.with_item_at(turn, false) }
+  claim every at in 0..before.reach.size {
+    after.load(at) == before.load(at) + Int(turn <= at < before.reach[turn])
+  } by {
+    count_differs_at(
+      range_list(0, before.reach.size),
+      turn,
+      other => before.covers(other, at),
+      other => after.covers(other, at),
+    )
+  }
 }
