@@ -69,6 +69,25 @@ pub spec fn widens_fully(items: [Item], gap: Int, layout: Layout) -> Bool {
   }
 }
 
+// Says whether priorities decide what overflows in this item's cluster, which they do if it's over
+// the limit and has more than one.
+pub spec fn is_ranked(items: [Item], layout: Layout, index: Int) -> Bool {
+  require is_well_formed(items, layout) and 0 <= index < items.size
+
+  number = layout.cluster_of[index]
+  layout.clusters[number].width < layout.clusters[number].lanes_needed
+    and any other in 0..items.size {
+      layout.cluster_of[other] == number and items[other].priority != items[index].priority
+    }
+}
+
+// Says whether the item overflows in a ranked cluster, where it plays no part in dealing the lanes.
+pub spec fn is_left_out(items: [Item], layout: Layout, index: Int) -> Bool {
+  require is_well_formed(items, layout) and 0 <= index < items.size
+
+  layout.placements[index] is none and is_ranked(items, layout, index)
+}
+
 // Says whether another item is running in this lane when the item at index starts, and got there
 // first: by going before it, or by keeping its old lane.
 pub spec fn finds_taken(
@@ -91,13 +110,15 @@ pub spec fn finds_taken(
 }
 
 // An item is in its old lane, unless that's outside its cluster's width, or it's taken at the
-// item's start by one that started earlier, or that had the lane too and goes first.
+// item's start by one that started earlier, or that had the lane too and goes first. An old
+// lane doesn't keep an item from being left out.
 pub spec fn keeps_old_lanes(items: [Item], gap: Int, max_lanes: Int?, layout: Layout) -> Bool {
   require is_well_formed(items, layout)
 
   every index in 0..items.size {
     if items[index].old_lane is some(lane)
-        and 0 <= lane < layout.clusters[layout.cluster_of[index]].width {
+        and 0 <= lane < layout.clusters[layout.cluster_of[index]].width
+        and not is_left_out(items, layout, index) {
       (layout.placements[index] is some(placed) and placed.lane == lane)
         or any other in 0..items.size {
           goes_before(items, max_lanes, other, index)
@@ -110,9 +131,22 @@ pub spec fn keeps_old_lanes(items: [Item], gap: Int, max_lanes: Int?, layout: La
   }
 }
 
-// Says whether the other item had this lane last time, and starts while the item is running.
-pub spec fn comes_back(other: Item, lane: Int, item: Item, gap: Int) -> Bool {
-  other.old_lane == lane and item.start < other.start and is_running(item, gap, other.start)
+// Says whether the other item had this lane last time, starts while the item is running, and isn't
+// left out.
+pub spec fn comes_back(
+  items: [Item],
+  gap: Int,
+  layout: Layout,
+  other: Int,
+  lane: Int,
+  item: Item,
+) -> Bool {
+  require is_well_formed(items, layout) and 0 <= other < items.size
+
+  items[other].old_lane == lane
+    and item.start < items[other].start
+    and is_running(item, gap, items[other].start)
+    and not is_left_out(items, layout, other)
 }
 
 // Says whether the item should take this lane rather than another. Best is the lowest lane that no
@@ -121,20 +155,24 @@ pub spec fn is_better_lane(
   items: [Item],
   gap: Int,
   max_lanes: Int?,
+  layout: Layout,
   item: Item,
   lane: Int,
   than: Int,
 ) -> Bool {
-  if any other in items { comes_back(other, than, item, gap) } {
+  require is_well_formed(items, layout)
+
+  if any other in 0..items.size { comes_back(items, gap, layout, other, than, item) } {
     any sooner in 0..items.size {
-      comes_back(items[sooner], than, item, gap) and every other in 0..items.size {
-        if comes_back(items[other], lane, item, gap) {
+      comes_back(items, gap, layout, sooner, than, item) and every other in 0..items.size {
+        if comes_back(items, gap, layout, other, lane, item) {
           goes_before(items, max_lanes, sooner, other)
         }
       }
     }
   } else {
-    lane < than and every other in items { not comes_back(other, lane, item, gap) }
+    lane < than
+      and every other in 0..items.size { not comes_back(items, gap, layout, other, lane, item) }
   }
 }
 
@@ -145,7 +183,7 @@ pub spec fn picks_best_lanes(items: [Item], gap: Int, max_lanes: Int?, layout: L
   every index in 0..items.size {
     if layout.placements[index] is some(placed) and items[index].old_lane != placed.lane {
       every lane in 0..placed.width {
-        if is_better_lane(items, gap, max_lanes, items[index], lane, placed.lane) {
+        if is_better_lane(items, gap, max_lanes, layout, items[index], lane, placed.lane) {
           finds_taken(items, gap, max_lanes, layout, index, lane)
         }
       }
@@ -244,7 +282,56 @@ pub spec fn widths_are_least(max_lanes: Int?, layout: Layout) -> Bool {
   }
 }
 
-// An item overflows only if there's a limit, and it finds each of those lanes taken when it starts.
+// Says whether, in a ranked cluster, the item at index a is considered before the one at b.
+pub spec fn ranks_before(items: [Item], max_lanes: Int?, a: Int, b: Int) -> Bool {
+  require 0 <= a < items.size and 0 <= b < items.size
+
+  if items[a].priority != items[b].priority {
+    items[a].priority > items[b].priority
+  } else {
+    goes_before(items, max_lanes, a, b)
+  }
+}
+
+// Says whether this lane, at this moment, holds an item that ranks before the one at index.
+pub spec fn is_held_against(
+  items: [Item],
+  gap: Int,
+  max_lanes: Int?,
+  layout: Layout,
+  index: Int,
+  moment: Int,
+  lane: Int,
+) -> Bool {
+  require 0 <= index < items.size
+
+  any other in 0..items.size {
+    lane_in(layout, other) == lane
+      and is_running(items[other], gap, moment)
+      and ranks_before(items, max_lanes, other, index)
+  }
+}
+
+// Says whether, at some moment along the item, the shown items that rank before it fill the limit.
+pub spec fn is_outranked(
+  items: [Item],
+  gap: Int,
+  max_lanes: Int?,
+  layout: Layout,
+  index: Int,
+  limit: Int,
+) -> Bool {
+  require 0 <= index < items.size
+
+  any moment: Int {
+    is_running(items[index], gap, moment) and every lane in 0..limit {
+      is_held_against(items, gap, max_lanes, layout, index, moment, lane)
+    }
+  }
+}
+
+// An item overflows only if its cluster needs more lanes than the limit. If that cluster is ranked,
+// the item is outranked, and otherwise it finds each lane taken when it starts.
 pub spec fn overflows_only_when_full(
   items: [Item],
   gap: Int,
@@ -256,7 +343,38 @@ pub spec fn overflows_only_when_full(
   every index in 0..items.size {
     if layout.placements[index] is none {
       max_lanes is some(limit)
-        and every lane in 0..limit { finds_taken(items, gap, max_lanes, layout, index, lane) }
+        and layout.clusters[layout.cluster_of[index]].width
+          < layout.clusters[layout.cluster_of[index]].lanes_needed
+        and if is_ranked(items, layout, index) {
+          is_outranked(items, gap, max_lanes, layout, index, limit)
+        } else {
+          every lane in 0..limit { finds_taken(items, gap, max_lanes, layout, index, lane) }
+        }
+    }
+  }
+}
+
+// Whatever its cluster, an item is never hidden for the sake of one that matters less, or of one
+// that's hidden itself. At some moment along it, each lane shows one that matters at least as much.
+pub spec fn never_yields_to_lower(
+  items: [Item],
+  gap: Int,
+  max_lanes: Int?,
+  layout: Layout,
+) -> Bool {
+  require is_well_formed(items, layout)
+
+  every index, item in items {
+    if layout.placements[index] is none {
+      max_lanes is some(limit) and any moment: Int {
+        is_running(item, gap, moment) and every lane in 0..limit {
+          any other in 0..items.size {
+            lane_in(layout, other) == lane
+              and is_running(items[other], gap, moment)
+              and items[other].priority >= item.priority
+          }
+        }
+      }
     }
   }
 }

@@ -6,14 +6,16 @@ part rules
 part stability
 part proofs/choices
 part proofs/clusters
+part proofs/counting
 part proofs/described
 part proofs/layout
+part proofs/ranked
 part proofs/stable
 part proofs/used
 
 import ./passes/clustering { Clustering, are_peaks, is_numbered, is_split, running_at }
 import ./passes/dealing { Turns, deal }
-import ./passes/ranking { find_left_out }
+import ./passes/ranking { Choice, find_left_out }
 import ./passes/sweep {
   Sweep, ends_batches, goes_before, is_dealing_order, is_order, is_running, is_sweep,
   old_lane_within,
@@ -93,6 +95,7 @@ pub fn arrange(items: [Item], gap: Int = 0, max_lanes: Int? = none) -> Layout fa
 
   claim if succeeds { uses_every_lane(items, result) }
   claim if succeeds { overflows_only_when_full(items, gap, max_lanes, result) }
+  claim if succeeds { never_yields_to_lower(items, gap, max_lanes, result) }
 
   if gap < 0 { fail :negative_gap }
   if max_lanes is some(limit) and limit < 0 { fail :negative_max_lanes }
@@ -133,7 +136,10 @@ pub fn arrange(items: [Item], gap: Int = 0, max_lanes: Int? = none) -> Layout fa
   }
 
   spec passes = Passes { order, turn_of, turns, lanes, stops }
+  spec choice = Choice { reach, priorities, limit: lane_limit, left_out }
   prove is_well_formed(items, layout)
+  proof choice_is_kept(items, gap, passes, clustering, choice, layout)
+  prove is_assembled(items, gap, passes, layout)
   proof no_collision(items, gap, passes, layout)
   proof full_widening(items, gap, passes, layout)
   proof old_lanes_kept(items, gap, max_lanes, passes, layout)
@@ -143,8 +149,9 @@ pub fn arrange(items: [Item], gap: Int = 0, max_lanes: Int? = none) -> Layout fa
   proof spanned_items(items, gap, passes, clustering, layout)
   proof apart_clusters(items, gap, passes, clustering, layout)
   proof exact_needs(items, gap, passes, clustering, layout)
-  proof every_lane_used(items, gap, passes, clustering, layout)
-  proof overflow_is_forced(items, gap, max_lanes, passes, clustering, layout)
+  proof overflow_is_forced(items, gap, max_lanes, passes, clustering, choice, layout)
+  proof every_lane_used(items, gap, max_lanes, passes, clustering, layout)
+  proof lower_priorities_hide_nothing(items, gap, max_lanes, layout)
   layout
 }
 
@@ -224,6 +231,10 @@ fn ranked_priorities(
   cluster_of: [Size],
   clusters: [Cluster],
 ) -> List<Int?> {
+  proved require order.size == items.size and is_order(order) and cluster_of.size == items.size
+  proved require lists_turns(order, cluster_of, clusters)
+  claim ranks_turns(items, order, cluster_of, clusters, result)
+
   ranked = clusters.map(cluster => needs_ranking(items, cluster))
   List.filled_by(order.size, turn => {
     if ranked[cluster_of[turn]] { some(items[order[turn]].priority) } else { none }
@@ -231,6 +242,9 @@ fn ranked_priorities(
 }
 
 fn needs_ranking(items: [Item], cluster: Cluster) -> Bool {
+  proved require every index in cluster.items { index < items.size }
+  claim result == is_mixed(items, cluster)
+
   cluster.width < cluster.lanes_needed
     and cluster.items.any(index => items[index].priority != items[cluster.items[0]].priority)
 }

@@ -17,9 +17,12 @@ proof fn run_ends_at_return(
   require is_assembled(items, gap, passes, layout), clusters_are_linked(items, gap, layout)
   require 0 <= turn < items.size, 0 <= lane < passes.turns.widths[turn]
 
-  claim if run < passes.turns.reach[turn] { comes_back(items[passes.order[run]], lane, item, gap) }
+  claim if run < passes.turns.reach[turn] {
+    comes_back(items, gap, layout, passes.order[run], lane, item)
+  }
+
   claim every other in 0..items.size {
-    if comes_back(items[other], lane, item, gap) {
+    if comes_back(items, gap, layout, other, lane, item) {
       run <= passes.turn_of[other] < passes.turns.reach[turn]
     }
   }
@@ -40,14 +43,14 @@ proof fn better_lane_was_taken(
   claim if layout.placements[index] is some(placed)
       and items[index].old_lane != placed.lane
       and 0 <= lane < placed.width
-      and is_better_lane(items, gap, max_lanes, items[index], lane, placed.lane) {
+      and is_better_lane(items, gap, max_lanes, layout, items[index], lane, placed.lane) {
     finds_taken(items, gap, max_lanes, layout, index, lane)
   }
 
   if layout.placements[index] is some(placed)
       and items[index].old_lane != placed.lane
       and 0 <= lane < placed.width
-      and is_better_lane(items, gap, max_lanes, items[index], lane, placed.lane) {
+      and is_better_lane(items, gap, max_lanes, layout, items[index], lane, placed.lane) {
     turn = passes.turn_of[index]
     run_ends_at_return(items, gap, passes, layout, turn, lane)
     run_ends_at_return(items, gap, passes, layout, turn, placed.lane)
@@ -74,7 +77,7 @@ proof fn best_lanes_picked(
     every lane in 0..passes.turns.widths[passes.turn_of[index]] {
       if layout.placements[index] is some(placed)
           and items[index].old_lane != placed.lane
-          and is_better_lane(items, gap, max_lanes, items[index], lane, placed.lane) {
+          and is_better_lane(items, gap, max_lanes, layout, items[index], lane, placed.lane) {
         finds_taken(items, gap, max_lanes, layout, index, lane)
       }
     }

@@ -256,20 +256,35 @@ proof fn overflow_is_forced(
   max_lanes: Int?,
   passes: Passes,
   clustering: Clustering,
+  choice: Choice,
   layout: Layout,
 ) {
   require is_assembled(items, gap, passes, layout),
     has_clusters(items, gap, passes, clustering, layout)
   require widths_are_least(max_lanes, layout), is_dealing_order(items, max_lanes, passes.order)
+  require has_choice(items, passes, choice, layout)
+  require every cluster in layout.clusters {
+    cluster.width == min(cluster.lanes_needed, choice.limit)
+  }
+
   claim overflows_only_when_full(items, gap, max_lanes, layout)
 
   prove every index in 0..items.size {
-    if layout.placements[index] is none {
+    if layout.placements[index] is none and not is_ranked(items, layout, index) {
       max_lanes is some(limit)
+        and width_in(layout, index) < layout.clusters[layout.cluster_of[index]].lanes_needed
         and every lane in 0..limit { finds_taken(items, gap, max_lanes, layout, index, lane) }
     }
   } by {
     full_means_busier(passes.turns, passes.lanes, passes.turn_of[index])
     same_taken(items, gap, max_lanes, passes, layout, index)
+  }
+
+  prove every index in 0..items.size {
+    if is_left_out(items, layout, index) {
+      max_lanes == choice.limit and is_outranked(items, gap, max_lanes, layout, index, choice.limit)
+    }
+  } by {
+    was_outranked(items, gap, max_lanes, passes, choice, layout, passes.turn_of[index])
   }
 }

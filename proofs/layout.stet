@@ -34,7 +34,8 @@ spec fn is_assembled(items: [Item], gap: Int, passes: Passes, layout: Layout) ->
       is_stop(reach, lanes, turn, 0, items.size, widths[turn], stops[turn])
     })
     and (every index in 0..items.size {
-      widths[turn_of[index]] == layout.clusters[layout.cluster_of[index]].width
+      widths[turn_of[index]]
+        == if is_left_out(items, layout, index) { 0 } else { width_in(layout, index) }
     })
     and (every index in 0..items.size {
       if items[index].old_lane is some(lane) and 0 <= lane < widths[turn_of[index]] {

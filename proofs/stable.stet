@@ -120,13 +120,14 @@ proof fn new_item_keeps_clear(redraw: Redraw, clear: Int) {
     if items[other].start <= new.start { redraw.stays(other) }
   }
 
-  claim lane_in(redraw.after, items.size) is some(lane)
-    and every other in redraw.next { not comes_back(other, lane, new, redraw.gap) }
+  claim lane_in(redraw.after, items.size) is some(lane) and every other in 0..redraw.next.size {
+    not comes_back(redraw.next, redraw.gap, redraw.after, other, lane, new)
+  }
 
   Redraw { next, gap, max_lanes, after, .. } = redraw
   prove not finds_taken(next, gap, max_lanes, after, items.size, clear)
   prove after.placements[items.size] is some(placed)
-    and not is_better_lane(next, gap, max_lanes, new, clear, placed.lane)
+    and not is_better_lane(next, gap, max_lanes, after, new, clear, placed.lane)
 }
 
 // An item can only lose its lane to one that started earlier, and has moved or is new.
@@ -155,7 +156,7 @@ proof fn placed_item_stays(redraw: Redraw, index: Int, lane: Int) {
   }
 
   // Nor is the new one.
-  if next.size > items.size and comes_back(next[index], lane, next[items.size], gap) {
+  if next.size > items.size and comes_back(next, gap, after, index, lane, next[items.size]) {
     prove after.cluster_of[items.size] == after.cluster_of[index]
     prove has_clear_lane(items, next, gap, before, after)
     prove every clear in 0..width_in(after, items.size) {

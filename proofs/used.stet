@@ -53,47 +53,97 @@ proof fn busy_turn_fills_lanes(
   }
 }
 
+spec fn uses_lane(items: [Item], layout: Layout, number: Int, lane: Int) -> Bool {
+  require is_well_formed(items, layout)
+
+  any index in 0..items.size {
+    layout.cluster_of[index] == number and lane_in(layout, index) == lane
+  }
+}
+
+proof fn busiest_turn_uses_lanes(
+  items: [Item],
+  gap: Int,
+  passes: Passes,
+  clustering: Clustering,
+  layout: Layout,
+  turn: Int,
+) {
+  spec number = clustering.cluster_of[turn]
+
+  require is_assembled(items, gap, passes, layout),
+    has_clusters(items, gap, passes, clustering, layout)
+  require 0 <= turn < items.size,
+    layout.clusters[number].width <= running_at(passes.turns.reach, turn)
+  require every index in 0..items.size {
+    layout.cluster_of[index] != number or not is_left_out(items, layout, index)
+  }
+
+  claim every lane in 0..layout.clusters[number].width { uses_lane(items, layout, number, lane) }
+
+  Passes { order, turns, lanes, .. } = passes
+  prove every other in 0..items.size {
+    if clustering.cluster_of[other] == number {
+      layout.cluster_of[order[other]] == number
+        and turns.widths[other] == layout.clusters[number].width
+        and (lane_at(lanes, other) < 0 or lane_in(layout, order[other]) == lane_at(lanes, other))
+    }
+  }
+
+  busy_turn_fills_lanes(turns, lanes, clustering.cluster_of, clustering.peaks.size, turn)
+}
+
+// An item that's left out found every lane in use, by items that it overlaps.
+proof fn left_out_item_uses_lanes(
+  items: [Item],
+  gap: Int,
+  max_lanes: Int?,
+  layout: Layout,
+  index: Int,
+) {
+  require is_well_formed(items, layout), clusters_are_linked(items, gap, layout)
+  require widths_are_least(max_lanes, layout),
+    overflows_only_when_full(items, gap, max_lanes, layout)
+  require 0 <= index < items.size, is_left_out(items, layout, index)
+  claim every lane in 0..width_in(layout, index) {
+    uses_lane(items, layout, layout.cluster_of[index], lane)
+  }
+}
+
 proof fn every_lane_used(
   items: [Item],
   gap: Int,
+  max_lanes: Int?,
   passes: Passes,
   clustering: Clustering,
   layout: Layout,
 ) {
   require is_assembled(items, gap, passes, layout),
     has_clusters(items, gap, passes, clustering, layout)
-  require every cluster in layout.clusters { cluster.width <= cluster.lanes_needed }
+  require clusters_are_linked(items, gap, layout), widths_are_least(max_lanes, layout)
+  require overflows_only_when_full(items, gap, max_lanes, layout)
   claim uses_every_lane(items, layout)
 
-  Passes { order, turns, lanes, .. } = passes
-  Turns { reach, widths, .. } = turns
   Clustering { cluster_of, peaks } = clustering
   prove every turn in 0..items.size {
-    layout.cluster_of[order[turn]] == cluster_of[turn]
-      and widths[turn] == layout.clusters[cluster_of[turn]].width
-  }
-
-  prove every turn in 0..items.size {
-    if running_at(reach, turn) == peaks[cluster_of[turn]] {
-      every lane in 0..widths[turn] {
-        any other in 0..items.size {
-          cluster_of[other] == cluster_of[turn] and lane_at(lanes, other) == lane
-        }
+    if running_at(passes.turns.reach, turn) == peaks[cluster_of[turn]] {
+      every lane in 0..layout.clusters[cluster_of[turn]].width {
+        uses_lane(items, layout, cluster_of[turn], lane)
       }
     }
   } by {
-    busy_turn_fills_lanes(turns, lanes, cluster_of, peaks.size, turn)
+    if range_list(0, items.size).first_where(index => {
+      0 <= index < items.size
+        and layout.cluster_of[index] == cluster_of[turn]
+        and is_left_out(items, layout, index)
+    }) is some(index) {
+      left_out_item_uses_lanes(items, gap, max_lanes, layout, index)
+    } else {
+      busiest_turn_uses_lanes(items, gap, passes, clustering, layout, turn)
+    }
   }
 
   prove every number in 0..peaks.size {
-    every lane in 0..layout.clusters[number].width {
-      any turn in 0..items.size { cluster_of[turn] == number and lane_at(lanes, turn) == lane }
-    }
-  }
-
-  prove every turn in 0..items.size {
-    if lane_at(lanes, turn) >= 0 {
-      layout.placements[order[turn]] is some(placed) and placed.lane == lane_at(lanes, turn)
-    }
+    every lane in 0..layout.clusters[number].width { uses_lane(items, layout, number, lane) }
   }
 }

@@ -1,0 +1,262 @@
+// Shows that the turns that overflow in a ranked cluster are just those that were left out, and
+// carries the reason for that over to the caller's items and times.
+
+part of spanlanes
+
+// Says that the turns were dealt after this choice was made.
+spec fn follows_choice(turns: Turns, lanes: [Size?], choice: Choice) -> Bool {
+  Choice { reach, priorities, limit, left_out } = choice
+  turns.is_dealt(lanes)
+    and choice.is_valid()
+    and reach == turns.reach
+    and limit >= 0
+    and (every turn in 0..reach.size {
+      if priorities[turn] is not none {
+        turns.widths[turn] == if left_out[turn] { 0 } else { limit }
+      }
+    })
+    and every b in 0..reach.size {
+      every a in 0..b {
+        if b < reach[a] { (priorities[a] is none) == (priorities[b] is none) }
+      }
+    }
+}
+
+// If it found every lane taken, then one more than the limit were chosen to run together.
+proof fn chosen_turn_is_placed(turns: Turns, lanes: [Size?], choice: Choice, turn: Int) {
+  require follows_choice(turns, lanes, choice), 0 <= turn < lanes.size
+  claim if choice.priorities[turn] is not none { (lanes[turn] is none) == choice.left_out[turn] }
+
+  if choice.priorities[turn] is not none and not choice.left_out[turn] and lanes[turn] is none {
+    (last, limit) = (turns.batch_ends[turn] - 1, choice.limit)
+    prove choice.covers(turn, last)
+    prove every lane in 0..limit {
+      any other in 0..lanes.size { choice.covers(other, last) and lane_at(lanes, other) == lane }
+    }
+
+    each_lane_needs_one(
+      lanes.size,
+      other => choice.covers(other, last),
+      other => if other == turn { limit } else { lane_at(lanes, other) },
+      limit + 1,
+    )
+
+    prove choice.load(last) > limit
+  }
+}
+
+proof fn full_turn_fills_lanes(turns: Turns, lanes: [Size?], choice: Choice, at: Int) {
+  require follows_choice(turns, lanes, choice), choice.load(at) == choice.limit
+  claim every lane in 0..choice.limit {
+    any other in 0..lanes.size { choice.covers(other, at) and lane_at(lanes, other) == lane }
+  }
+
+  prove every other in 0..lanes.size {
+    if choice.covers(other, at) { 0 <= lane_at(lanes, other) < choice.limit }
+  } by {
+    chosen_turn_is_placed(turns, lanes, choice, other)
+  }
+
+  each_needs_a_lane(
+    lanes.size,
+    other => choice.covers(other, at),
+    other => lane_at(lanes, other),
+    choice.limit,
+  )
+}
+
+// Says whether just the turns of ranked clusters have priorities, which are those of their items.
+spec fn has_priorities(items: [Item], order: [Size], layout: Layout, priorities: [Int?]) -> Bool {
+  require is_well_formed(items, layout), order.size == items.size, is_order(order)
+
+  priorities.size == items.size and every turn in 0..items.size {
+    if is_ranked(items, layout, order[turn]) {
+      priorities[turn] == items[order[turn]].priority
+    } else {
+      priorities[turn] is none
+    }
+  }
+}
+
+proof fn was_outranked(
+  items: [Item],
+  gap: Int,
+  max_lanes: Int?,
+  passes: Passes,
+  choice: Choice,
+  layout: Layout,
+  turn: Int,
+) {
+  require is_assembled(items, gap, passes, layout), is_dealing_order(items, max_lanes, passes.order)
+  require follows_choice(passes.turns, passes.lanes, choice)
+  require has_priorities(items, passes.order, layout, choice.priorities)
+  require 0 <= turn < items.size, choice.left_out[turn]
+  claim is_outranked(items, gap, max_lanes, layout, passes.order[turn], choice.limit)
+
+  Passes { order, turns, lanes, .. } = passes
+  prove every at in turn..choice.reach[turn] {
+    if choice.is_full_for(turn, at) {
+      is_running(items[order[turn]], gap, items[order[at]].start)
+        and every lane in 0..choice.limit {
+          is_held_against(items, gap, max_lanes, layout, order[turn], items[order[at]].start, lane)
+        }
+    }
+  } by {
+    full_turn_fills_lanes(turns, lanes, choice, at)
+    prove every other in 0..items.size {
+      if choice.covers(other, at) {
+        is_running(items[order[other]], gap, items[order[at]].start)
+          and ranks_before(items, max_lanes, order[other], order[turn])
+      }
+    }
+  }
+}
+
+// Says whether each lane holds, at this moment, an item that has a higher priority than the one at
+// index, or has the same and starts no later. Unlike their order, that doesn't depend on old lanes.
+spec fn is_full_at(
+  items: [Item],
+  gap: Int,
+  layout: Layout,
+  index: Int,
+  moment: Int,
+  limit: Int,
+) -> Bool {
+  require 0 <= index < items.size
+
+  is_running(items[index], gap, moment) and every lane in 0..limit {
+    any other in 0..items.size {
+      lane_in(layout, other) == lane
+        and is_running(items[other], gap, moment)
+        and ranks_no_later(items[other], items[index])
+    }
+  }
+}
+
+spec fn ranks_no_later(a: Item, b: Item) -> Bool {
+  a.priority > b.priority or (a.priority == b.priority and a.start <= b.start)
+}
+
+proof fn overflow_found_it_full(
+  items: [Item],
+  gap: Int,
+  max_lanes: Int?,
+  layout: Layout,
+  index: Int,
+) {
+  require is_well_formed(items, layout), clusters_are_linked(items, gap, layout)
+  require overflows_only_when_full(items, gap, max_lanes, layout)
+  require 0 <= index < items.size, layout.placements[index] is none
+  claim max_lanes is some(limit)
+    and any moment: Int { is_full_at(items, gap, layout, index, moment, limit) }
+
+  if max_lanes is some(limit) and not is_ranked(items, layout, index) {
+    prove is_full_at(items, gap, layout, index, items[index].start, limit)
+  }
+}
+
+proof fn lower_priorities_hide_nothing(items: [Item], gap: Int, max_lanes: Int?, layout: Layout) {
+  require is_well_formed(items, layout), clusters_are_linked(items, gap, layout)
+  require overflows_only_when_full(items, gap, max_lanes, layout)
+  claim never_yields_to_lower(items, gap, max_lanes, layout)
+
+  prove every index in 0..items.size {
+    if layout.placements[index] is none {
+      max_lanes is some(limit)
+        and any moment: Int { is_full_at(items, gap, layout, index, moment, limit) }
+    }
+  } by {
+    overflow_found_it_full(items, gap, max_lanes, layout, index)
+  }
+}
+
+// Says that the layout was made from the turns that were chosen by the priorities of their items.
+spec fn has_choice(items: [Item], passes: Passes, choice: Choice, layout: Layout) -> Bool {
+  require is_well_formed(items, layout), passes.order.size == items.size, is_order(passes.order)
+
+  follows_choice(passes.turns, passes.lanes, choice)
+    and has_priorities(items, passes.order, layout, choice.priorities)
+    and choice.reach.size == items.size
+    and every turn in 0..items.size {
+      choice.left_out[turn] == is_left_out(items, layout, passes.order[turn])
+    }
+}
+
+proof fn choice_is_kept(
+  items: [Item],
+  gap: Int,
+  passes: Passes,
+  clustering: Clustering,
+  choice: Choice,
+  layout: Layout,
+) {
+  spec order = passes.order
+
+  require has_clusters(items, gap, passes, clustering, layout)
+  require passes.turns.is_dealt(passes.lanes), choice.is_valid(), choice.reach == passes.turns.reach
+  require choice.limit >= 0,
+    every cluster in layout.clusters { cluster.width == min(cluster.lanes_needed, choice.limit) }
+
+  require every turn in 0..items.size {
+    (layout.placements[order[turn]] is none) == (passes.lanes[turn] is none)
+      and passes.turns.widths[turn]
+        == if choice.left_out[turn] {
+          0
+        } else {
+          layout.clusters[clustering.cluster_of[turn]].width
+        }
+  }
+
+  require ranks_turns(items, order, clustering.cluster_of, layout.clusters, choice.priorities)
+  require lists_turns(order, clustering.cluster_of, layout.clusters)
+
+  claim has_choice(items, passes, choice, layout)
+
+  prove every turn in 0..items.size {
+    layout.cluster_of[order[turn]] == clustering.cluster_of[turn]
+  }
+
+  prove every index in 0..items.size {
+    is_ranked(items, layout, index) == is_mixed(items, layout.clusters[layout.cluster_of[index]])
+  } by {
+    cluster = layout.clusters[layout.cluster_of[index]]
+    prove every other in 0..items.size {
+      cluster.items.has(other) == (layout.cluster_of[other] == layout.cluster_of[index])
+    }
+  }
+
+  prove has_priorities(items, order, layout, choice.priorities)
+  prove follows_choice(passes.turns, passes.lanes, choice)
+  prove every turn in 0..items.size {
+    choice.left_out[turn] == is_left_out(items, layout, order[turn])
+  } by {
+    chosen_turn_is_placed(passes.turns, passes.lanes, choice, turn)
+  }
+}
+
+spec fn is_mixed(items: [Item], cluster: Cluster) -> Bool {
+  cluster.width < cluster.lanes_needed and any a in cluster.items {
+    any b in cluster.items {
+      a < items.size and b < items.size and items[a].priority != items[b].priority
+    }
+  }
+}
+
+spec fn ranks_turns(
+  items: [Item],
+  order: [Size],
+  cluster_of: [Size],
+  clusters: [Cluster],
+  priorities: [Int?],
+) -> Bool {
+  require order.size == items.size, is_order(order), cluster_of.size == items.size
+
+  priorities.size == items.size and every turn in 0..items.size {
+    cluster_of[turn] < clusters.size
+      and if is_mixed(items, clusters[cluster_of[turn]]) {
+        priorities[turn] == items[order[turn]].priority
+      } else {
+        priorities[turn] is none
+      }
+  }
+}
