@@ -11,14 +11,15 @@ part proofs/described
 part proofs/layout
 part proofs/ranked
 part proofs/stable
+part proofs/still_shown
 part proofs/used
 
 import ./passes/clustering { Clustering, are_peaks, is_numbered, is_split, running_at }
 import ./passes/dealing { Turns, deal }
 import ./passes/ranking { Choice, find_left_out }
 import ./passes/sweep {
-  Sweep, ends_batches, goes_before, is_dealing_order, is_order, is_running, is_sweep,
-  old_lane_within,
+  Sweep, ends_batches, goes_before, had_lane_below, is_dealing_order, is_order, is_running,
+  is_sweep, old_lane_within,
 }
 import ./passes/widening { find_stops, is_stop }
 

@@ -13,11 +13,12 @@ pub spec fn has_same_spans(items: [Item], next: [Item]) -> Bool {
   }
 }
 
-// Says whether next begins with the same spans, each with its lane in the layout as its old lane,
-// or with none if it overflowed.
+// Says whether next begins with the same spans and priorities, each with its lane in the layout as
+// its old lane, or with none if it overflowed.
 pub spec fn passes_back(items: [Item], layout: Layout, next: [Item]) -> Bool {
-  has_same_spans(items, next)
-    and every index in 0..items.size { next[index].old_lane == lane_in(layout, index) }
+  has_same_spans(items, next) and every index in 0..items.size {
+    next[index].old_lane == lane_in(layout, index) and next[index].priority == items[index].priority
+  }
 }
 
 // Passing a layout's lanes back in changes no item's lane, room or width, or whether it overflows.
@@ -59,12 +60,24 @@ pub spec fn has_clear_lane(
   }
 }
 
+// Says whether there's a limit, and the new item has a higher priority than one in its cluster.
+pub spec fn outranks_another(next: [Item], max_lanes: Int?, after: Layout, new: Int) -> Bool {
+  require is_well_formed(next, after) and 0 <= new < next.size
+
+  max_lanes is not none and any other in 0..next.size {
+    after.cluster_of[other] == after.cluster_of[new] and next[other].priority < next[new].priority
+  }
+}
+
 // If the new item has a clear lane, it's placed, and every other item has the same lane as before
-// or still overflows. If it hasn't, only items of its own cluster that start after it can move.
+// or still overflows. If it hasn't, only items of its own cluster can move, and only those that
+// start after it unless it outranks another. None that outranks it is hidden or shown because of
+// it.
 pub spec fn disturbs_little(
   items: [Item],
   next: [Item],
   gap: Int,
+  max_lanes: Int?,
   before: Layout,
   after: Layout,
 ) -> Bool {
@@ -76,8 +89,12 @@ pub spec fn disturbs_little(
       and every index in 0..items.size { lane_in(after, index) == lane_in(before, index) }
   } else {
     every index in 0..items.size {
-      if items[index].start <= next[new].start or after.cluster_of[index] != after.cluster_of[new] {
+      if after.cluster_of[index] != after.cluster_of[new]
+          or (items[index].start <= next[new].start
+            and not outranks_another(next, max_lanes, after, new)) {
         lane_in(after, index) == lane_in(before, index)
+      } else if items[index].priority > next[new].priority {
+        (lane_in(after, index) is none) == (lane_in(before, index) is none)
       }
     }
   }
@@ -90,7 +107,7 @@ pub proof fn adding_disturbs_little(items: [Item], next: [Item], gap: Int, max_l
       and next.size == items.size + 1
       and next[items.size].old_lane is none
       and arrange(next, gap, max_lanes) returns after {
-    disturbs_little(items, next, gap, before, after)
+    disturbs_little(items, next, gap, max_lanes, before, after)
   }
 
   if arrange(items, gap, max_lanes) returns before

@@ -38,6 +38,12 @@ spec fn width_in(layout: Layout, index: Int) -> Int {
   layout.clusters[layout.cluster_of[index]].width
 }
 
+spec fn needed_in(layout: Layout, index: Int) -> Int {
+  require 0 <= index < layout.cluster_of.size and layout.cluster_of[index] < layout.clusters.size
+
+  layout.clusters[layout.cluster_of[index]].lanes_needed
+}
+
 // The chain of overlaps from an item back to the first of its cluster is still there afterward.
 proof fn stays_linked(redraw: Redraw, first: Int, index: Int) {
   spec items = redraw.items
@@ -70,6 +76,7 @@ proof fn counts_only_grow(items: [Item], next: [Item], gap: Int, moment: Int, co
 proof fn widths_only_grow(redraw: Redraw, index: Int) {
   require redraw.is_valid(), 0 <= index < redraw.items.size
   claim width_in(redraw.before, index) <= width_in(redraw.after, index)
+  claim needed_in(redraw.before, index) <= needed_in(redraw.after, index)
 
   Redraw { items, next, gap, before, after, .. } = redraw
   number = before.cluster_of[index]
@@ -99,13 +106,21 @@ spec fn Redraw.is_passed_back(self) -> Bool {
     and every new in @items.size..@next.size { @next[new].old_lane is none }
 }
 
-spec fn Redraw.must_stay(self, index: Int) -> Bool {
+// Says whether there's no new item in this one's cluster, or there's a clear lane for it.
+spec fn Redraw.is_undisturbed(self, index: Int) -> Bool {
   require @is_passed_back() and 0 <= index < @items.size
 
   @next.size == @items.size
-    or @items[index].start <= @next[@items.size].start
     or @after.cluster_of[index] != @after.cluster_of[@items.size]
     or has_clear_lane(@items, @next, @gap, @before, @after)
+}
+
+spec fn Redraw.must_stay(self, index: Int) -> Bool {
+  require @is_passed_back() and 0 <= index < @items.size
+
+  @is_undisturbed(index)
+    or (@items[index].start <= @next[@items.size].start
+      and not outranks_another(@next, @max_lanes, @after, @items.size))
 }
 
 // The clear lane is free and nothing comes back to it, so the new item takes one that's as good.
@@ -125,6 +140,17 @@ proof fn new_item_keeps_clear(redraw: Redraw, clear: Int) {
   }
 
   Redraw { next, gap, max_lanes, after, .. } = redraw
+  if is_ranked(next, after, items.size) {
+    prove every other in 0..items.size {
+      if overlap(next[other], new, gap) { redraw.is_shown_alike(other) }
+    } by {
+      prove after.cluster_of[other] == after.cluster_of[items.size]
+      ranked_item_is_shown_alike(redraw, other)
+    }
+
+    room_is_still_there(redraw, items.size, clear)
+  }
+
   prove not finds_taken(next, gap, max_lanes, after, items.size, clear)
   prove after.placements[items.size] is some(placed)
     and not is_better_lane(next, gap, max_lanes, after, new, clear, placed.lane)
@@ -145,6 +171,8 @@ proof fn placed_item_stays(redraw: Redraw, index: Int, lane: Int) {
 
   Redraw { gap, before, after, .. } = redraw
   widths_only_grow(redraw, index)
+  if is_ranked(next, after, index) { ranked_item_is_shown_alike(redraw, index) }
+  prove not is_left_out(next, after, index)
   prove next[index].old_lane == lane and 0 <= lane < width_in(after, index)
 
   // No old item is in its way.
@@ -169,22 +197,80 @@ proof fn placed_item_stays(redraw: Redraw, index: Int, lane: Int) {
   }
 }
 
-// An item that overflowed finds the same items in every lane again.
+// An item that overflowed does so again, if the items that filled the limit are still shown.
 proof fn overflow_stays(redraw: Redraw, index: Int) {
   spec items = redraw.items
 
-  require redraw.is_valid(), 0 <= index < items.size, lane_in(redraw.before, index) is none
+  require redraw.is_passed_back(), 0 <= index < items.size, lane_in(redraw.before, index) is none
   require every other in 0..items.size {
     if lane_in(redraw.before, other) is not none
-        and is_running(items[other], redraw.gap, items[index].start) {
+        and overlap(items[other], items[index], redraw.gap)
+        and ranks_no_later(items[other], items[index]) {
+      lane_in(redraw.after, other) is not none
+    }
+  }
+
+  claim redraw.stays(index)
+
+  Redraw { gap, max_lanes, before, .. } = redraw
+  overflow_found_it_full(items, gap, max_lanes, before, index)
+  if max_lanes is some(limit) {
+    prove every moment: Int {
+      if is_full_at(items, gap, before, index, moment, limit) { redraw.stays(index) }
+    } by {
+      full_moment_stays_full(redraw, index, moment, limit)
+    }
+  }
+}
+
+// A cluster that was over the limit still is, so it's either ranked or all of one priority.
+proof fn hidden_item_stays(redraw: Redraw, index: Int) {
+  spec items = redraw.items
+
+  require redraw.is_passed_back(), 0 <= index < items.size
+  require lane_in(redraw.before, index) is none, redraw.must_stay(index)
+  require every other in 0..items.size {
+    if items[other].start <= items[index].start
+        and redraw.must_stay(other)
+        and lane_in(redraw.before, other) is not none {
       redraw.stays(other)
     }
   }
 
   claim redraw.stays(index)
 
-  if redraw.after.placements[index] is some(placed) {
-    prove finds_taken(items, redraw.gap, redraw.max_lanes, redraw.before, index, placed.lane)
+  Redraw { next, gap, after, .. } = redraw
+  if is_ranked(next, after, index) {
+    ranked_item_is_shown_alike(redraw, index)
+  } else {
+    widths_only_grow(redraw, index)
+    prove width_in(after, index) < needed_in(after, index)
+    prove every other in 0..items.size {
+      if overlap(items[other], items[index], gap) {
+        after.cluster_of[other] == after.cluster_of[index]
+          and items[other].priority == items[index].priority
+      }
+    }
+
+    overflow_stays(redraw, index)
+  }
+}
+
+// The new item's cluster has two priorities, so it's either ranked or has no overflow.
+proof fn higher_item_is_shown_alike(redraw: Redraw, index: Int) {
+  spec new = redraw.items.size
+
+  require redraw.is_passed_back(), redraw.next.size == new + 1, 0 <= index < new
+  require redraw.after.cluster_of[index] == redraw.after.cluster_of[new]
+  require redraw.items[index].priority > redraw.next[new].priority
+
+  claim redraw.is_shown_alike(index)
+
+  if is_ranked(redraw.next, redraw.after, index) {
+    ranked_item_is_shown_alike(redraw, index)
+  } else {
+    widths_only_grow(redraw, index)
+    prove width_in(redraw.after, index) == needed_in(redraw.after, index)
   }
 }
 
@@ -218,14 +304,16 @@ proof fn all_stay_before(redraw: Redraw, moment: Int) {
         redraw.stays(index)
       }
     } by {
-      overflow_stays(redraw, index)
+      hidden_item_stays(redraw, index)
     }
   }
 }
 
 proof fn little_is_disturbed(redraw: Redraw) {
   require redraw.is_passed_back(), redraw.next.size == redraw.items.size + 1
-  claim disturbs_little(redraw.items, redraw.next, redraw.gap, redraw.before, redraw.after)
+  claim disturbs_little(
+    redraw.items, redraw.next, redraw.gap, redraw.max_lanes, redraw.before, redraw.after,
+  )
 
   Redraw { items, next, gap, before, after, .. } = redraw
   all_stay_before(redraw, Int.max_value() + 1)
@@ -235,6 +323,15 @@ proof fn little_is_disturbed(redraw: Redraw) {
     }
   } by {
     new_item_keeps_clear(redraw, clear)
+  }
+
+  prove every index in 0..items.size {
+    if after.cluster_of[index] == after.cluster_of[items.size]
+        and items[index].priority > next[items.size].priority {
+      redraw.is_shown_alike(index)
+    }
+  } by {
+    higher_item_is_shown_alike(redraw, index)
   }
 }
 
