@@ -8,6 +8,7 @@ part proofs/choices
 part proofs/clusters
 part proofs/counting
 part proofs/described
+part proofs/grouped
 part proofs/layout
 part proofs/ranked
 part proofs/stable
@@ -18,8 +19,8 @@ import ./passes/clustering { Clustering, are_peaks, is_numbered, is_split, runni
 import ./passes/dealing { Turns, deal }
 import ./passes/ranking { Choice, find_left_out }
 import ./passes/sweep {
-  Sweep, ends_batches, goes_before, had_lane_below, is_dealing_order, is_order, is_running,
-  is_sweep, old_lane_within,
+  Sweep, ends_batches, goes_before, had_lane_below, is_dealing_order, is_order, is_reach,
+  is_running, is_sweep, old_lane_within,
 }
 import ./passes/widening { find_stops, is_stop }
 
@@ -97,6 +98,12 @@ pub fn arrange(items: [Item], gap: Int = 0, max_lanes: Int? = none) -> Layout fa
   claim if succeeds { uses_every_lane(items, result) }
   claim if succeeds { overflows_only_when_full(items, gap, max_lanes, result) }
   claim if succeeds { never_yields_to_lower(items, gap, max_lanes, result) }
+  claim if succeeds { groups_list_overflow(items, max_lanes, result) }
+  claim if succeeds { groups_are_linked(items, gap, result.overflow_groups) }
+  claim if succeeds { groups_are_apart(gap, result.overflow_groups) }
+  claim if succeeds {
+    every group in result.overflow_groups { spans_items(items, group) }
+  }
 
   if gap < 0 { fail :negative_gap }
   if max_lanes is some(limit) and limit < 0 { fail :negative_max_lanes }
@@ -153,6 +160,7 @@ pub fn arrange(items: [Item], gap: Int = 0, max_lanes: Int? = none) -> Layout fa
   proof overflow_is_forced(items, gap, max_lanes, passes, clustering, choice, layout)
   proof every_lane_used(items, gap, max_lanes, passes, clustering, layout)
   proof lower_priorities_hide_nothing(items, gap, max_lanes, layout)
+  proof grouped_overflow(items, gap, max_lanes, passes, clustering, layout)
   layout
 }
 
@@ -257,9 +265,18 @@ fn group_overflow(
   cluster_of: [Size],
   lanes: [Size?],
 ) -> List<OverflowGroup> {
+  spec overflow = Overflow { items, order, reach, cluster_of, lanes }
+
+  proved require overflow.is_valid()
+  claim overflow.is_grouped(result, order.size)
+
   // group_reach is the first turn that no item of the last group overlaps.
   var groups = List<OverflowGroup>(), group_reach = 0
   for turn, index in order {
+    invariant overflow.is_grouped(groups, turn)
+    invariant overflow.is_open_until(groups, turn, group_reach)
+
+    prove overflow.turn(index) == turn
     if lanes[turn] is not none { continue }
 
     Item { start, end, .. } = items[index]
