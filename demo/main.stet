@@ -1,6 +1,7 @@
-// Draws a morning's meetings three times: as planned, with one added, and on a narrow screen.
+// Draws a morning's meetings four times: as planned, with one added, on a narrow screen, and in one
+// lane with a priority.
 
-import spanlanes { Item, Layout }
+import spanlanes { Item, Layout, OverflowGroup }
 
 const columns = 60
 const minutes_per_row = 15
@@ -19,6 +20,14 @@ fn lay_out(edit meetings: [Meeting], max_lanes: Int? = none) -> Layout {
   layout
 }
 
+fn clock(time: Int) -> Text { "{(time / 60).zero_pad(2)}:{(time % 60).zero_pad(2)}" }
+
+fn draw_marker(meetings: [Meeting], group: OverflowGroup) -> Text {
+  titles = group.items.map(index => meetings[index].title)
+  "+{group.items.size} more until {clock(group.end)}: {titles.join(", ")}"
+}
+
+// A group's marker goes beside the row in which it starts.
 fn draw_row(meetings: [Meeting], layout: Layout, time: Int) -> Text {
   var row = List.filled(columns, u8(' '))
   for index, meeting in meetings {
@@ -39,7 +48,11 @@ fn draw_row(meetings: [Meeting], layout: Layout, time: Int) -> Text {
     row[left..right].copy_from(cell.bytes)
   }
 
-  "{(time / 60).zero_pad(2)}:{(time % 60).zero_pad(2)} {row.utf8_lossy()}".trim_end()
+  markers = layout.overflow_groups
+    .filter(group => time <= group.start < time + minutes_per_row)
+    .map(group => draw_marker(meetings, group))
+
+  "{clock(time)} {row.utf8_lossy()}{markers.join("  ")}".trim_end()
 }
 
 fn draw(heading: Str, meetings: [Meeting], layout: Layout) {
@@ -47,12 +60,6 @@ fn draw(heading: Str, meetings: [Meeting], layout: Layout) {
   for cluster in layout.clusters {
     for time in cluster.start..cluster.end by minutes_per_row {
       Console.print(draw_row(meetings, layout, time))
-    }
-
-    hidden = cluster.items.filter(index => layout.placements[index] is none)
-    if not hidden.is_empty() {
-      titles = hidden.map(index => meetings[index].title)
-      Console.print("      +{hidden.size} more: {titles.join(", ")}")
     }
   }
 
@@ -77,4 +84,8 @@ fn main() {
 
   narrow = lay_out(edit meetings, max_lanes: 3)
   draw("With only three lanes", meetings, narrow)
+
+  meetings[0].when.priority = 1
+  single = lay_out(edit meetings, max_lanes: 1)
+  draw("With one lane, when the workshop matters most", meetings, single)
 }
