@@ -1,5 +1,5 @@
 # spanlanes
-A Stet package that deals overlapping spans into the fewest parallel lanes, for calendars and timelines. It finds the clusters of linked overlaps, works out how far each span can widen, and keeps spans in the lanes that they had last time.
+A Stet package that deals overlapping spans into the fewest parallel lanes, for calendars and timelines. It finds the clusters of linked overlaps, works out how far each span can widen, and keeps spans in the lanes that they had last time. If lanes are limited, priorities decide what's shown, and the rest is grouped for "+N more" markers.
 
 Add it to your program with `stet add DIR me/spanlanes`, where DIR is this folder.
 
@@ -8,31 +8,32 @@ import me/spanlanes { Item }
 
 fn main() {
   items = [
-    Item { start: 0, end: 120 },
-    Item { start: 0, end: 30, old_lane: 2 },
+    Item { start: 0, end: 480, priority: -1 },  // An all-day block, which matters less.
+    Item { start: 0, end: 30, old_lane: 1 },
     Item { start: 15, end: 45 },
-    Item { start: 20, end: 40 },
     Item { start: 60, end: 90 },
+    Item { start: 20, end: 40, priority: -1 },
   ]
 
-  layout = spanlanes.arrange(items, gap: 5, max_lanes: 3)
+  layout = spanlanes.arrange(items, gap: 5, max_lanes: 2)
   for index, placement in layout.placements {
     if placement is some(at) {
       Console.print("item {index} is in lane {at.lane} of {at.width}, with room for {at.room} more")
     }
   }
 
-  Console.print("overflow: {layout.overflow}")
+  for group in layout.overflow_groups {
+    Console.print("+{group.items.size} more from {group.start} to {group.end}: {group.items}")
+  }
 }
 ```
 ```text
-item 0 is in lane 0 of 3, with room for 0 more
-item 1 is in lane 2 of 3, with room for 0 more
-item 2 is in lane 1 of 3, with room for 0 more
-item 4 is in lane 1 of 3, with room for 1 more
-overflow: [3]
+item 1 is in lane 1 of 2, with room for 0 more
+item 2 is in lane 0 of 2, with room for 0 more
+item 3 is in lane 0 of 2, with room for 1 more
++2 more from 0 to 480: [0, 4]
 ```
-To draw an item across a column, start it at `lane / width` of the way across, and make it `(1 + room) / width` wide. demo/main.stet draws a calendar that way, and remembers its lanes between layouts. Build and run it with `stet run demo/main.stet`.
+To draw an item across a column, start it at `lane / width` of the way across, and make it `(1 + room) / width` wide. demo/main.stet draws a calendar that way, with a marker for each overflow group, and remembers its lanes between layouts. Build and run it with `stet run demo/main.stet`.
 
 ## The call
 `arrange(items, gap: 0, max_lanes: none)` takes items in any order, and knows each by its index in that list.
@@ -41,8 +42,9 @@ To draw an item across a column, start it at `lane / width` of the way across, a
 |-|-|
 | `start`, `end` | Whole numbers in any unit, such as minutes or pixels. The end isn't included, so one item may start where another ends. An item of no length takes up the unit at its start, which counts as part of any gap after it. |
 | `old_lane` | The lane that the item had last time. Pass none if it's new or it overflowed, since a stale lane can push another item out. If its times changed, passing none makes it look for a free lane, and not push later items out of its old one. |
+| `priority` | Any whole number, or 0 if you give none. Higher matters more. It decides who is shown under a lane limit, and never who gets which lane. |
 | `gap` | The breathing room: the least distance between two items in a lane. Items that are closer count as overlapping. |
-| `max_lanes` | The most lanes to use, if there's a limit. They go to the items that start first, so one long item can hide many later ones, even those that were shown last time. |
+| `max_lanes` | The most lanes to use, if there's a limit. Where priorities are equal, they go to the items that start first, so one long item can hide many later ones, even those that were shown last time. |
 
 | You get | What it holds |
 |-|-|
@@ -50,35 +52,58 @@ To draw an item across a column, start it at `lane / width` of the way across, a
 | `overflow` | The indexes of the items that found no lane, from lowest to highest. |
 | `clusters` | In order of time, each cluster's `start`, `end`, `width`, `lanes_needed` without a limit, and `items`, which include those that overflowed. |
 | `cluster_of` | For each item, its index in `clusters`. |
+| `overflow_groups` | In order of time, one group for each "+N more" marker: the overflow items that a chain of overlaps among themselves links, counting the gap. Each has their earliest `start`, their latest `end`, the index of their `cluster`, and the `items` in that cluster's order. |
 
-It fails with a `Problem` if an item ends before it starts, or if `gap` or `max_lanes` is negative. It takes O(n log n) time however the items overlap, which was about a second for a million of them in the slowest shape tried.
+It fails with a `Problem` if an item ends before it starts, or if `gap` or `max_lanes` is negative. It takes O(n log n) time however the items overlap, which was about a second for a million of them in the slowest shape tried, with priorities or without.
+
+If you take an `Item` or a `Layout` apart with a pattern, end it with `..`, or name `priority` or `overflow_groups` too.
+
+## Priorities
+Priorities only matter in a cluster that's *ranked*, which means that it needs more lanes than the limit and its items don't all have the same priority. There, items are considered from highest priority to lowest. Each is shown unless, at some moment along it, those already chosen fill the limit. An old lane doesn't save an item from a higher priority. The shown items then get their lanes and room as if the others weren't there.
+
+**To keep what was shown on screen,** rank it above the rest. It then stays shown as you add and remove other items, though it may change lanes. That needs its times, the gap and the limit to stay the same.
+```stet
+for index, placement in layout.placements {
+  items[index].old_lane = placement?.lane
+  items[index].priority = if placement is none { 0 } else { 1 }
+}
+```
+**To hide as few as possible,** rank earlier ends higher.
+```stet
+for edit item in items { item.priority = -item.end }
+```
 
 ## What's proved
 These hold for every input. rules.stet has their exact wording, with the terms `is_running` and `goes_before` from passes/sweep.stet.
 - No two items in a lane overlap. Nor do any two collide when all of them are widened, and none leaves its cluster's width.
 - An item's room reaches its cluster's edge, or a lane with an item that it overlaps.
 - A cluster's `lanes_needed` is the number of items at its busiest moment, counting the gap. Its width is that, or `max_lanes` if that's less, and each of those lanes is used.
-- Every item is either placed or listed once as overflow. It overflows only if there's a limit, and each of those lanes is in use at its start by an item that goes before it or is keeping its old lane.
-- An item gets its old lane, unless that's outside its cluster's width, or is in use at its start by an item that started earlier, or that had the same lane and goes before it.
-- An item that's placed, but not in an old lane of its own, takes the lowest free lane that isn't the old lane of a later item that it overlaps. If there's no such lane, it takes the free one that's wanted last.
+- Every item is either placed or listed once as overflow. It overflows only if its cluster needs more lanes than the limit and, at some moment along it, every allowed lane holds a shown item of its own priority or higher.
+- In a ranked cluster, those items all rank before it. In any other, each lane is in use at its start, by an item that goes before it or is keeping its old lane.
+- An item gets its old lane, unless it overflows in a ranked cluster, or that lane is outside its cluster's width, or is in use at its start by an item that started earlier, or that had the same lane and goes before it.
+- An item that's placed, but not in an old lane of its own, takes the lowest free lane that isn't the old lane of a later item that it overlaps. If there's no such lane, it takes the free one that's wanted last. The old lanes of items that overflow in a ranked cluster don't count.
 - In `cluster_of`, two items share a cluster exactly when a chain of overlaps links them.
 - A cluster's `items` are just those that `cluster_of` puts in it, each once, in the order that they go. Its `start` and `end` are their earliest start and latest end. Clusters are in order of time, and at least the gap apart.
+- Every overflow item is in exactly one group, and no shown item is in any. Two share a group exactly when a chain of overlaps among overflow items links them.
+- A group names its items' cluster, and lists each of them once, in the order that they go. Its `start` and `end` are their earliest start and latest end. Groups are in order of time, and at least the gap apart.
 - Only the input listed above is refused. The `Problem` is one that the input has, and an item that it names is the first bad one.
 - Every call ends, and none panics unless memory or the stack runs out.
 
-An item goes before another if it starts earlier. Of two that start together, it's the one with an old lane that the limit allows, then the longer, and then the one that was given first.
+An item goes before another if it starts earlier. Of two that start together, it's the one with an old lane that the limit allows, then the longer, and then the one that was given first. An item ranks before another if it has a higher priority, or has the same and goes before it.
 
-stability.stet proves these of one layout and the next, with or without a lane limit.
+stability.stet proves these of one layout and the next, with or without a lane limit, and whatever the priorities.
 - Passing the lanes back in changes no item's lane, room or width, or whether it overflows.
-- Say that you also add one item, with no old lane, at the end of the list. If a lane within its cluster's new width is free all along it, it's placed, and no other item changes lanes or moves into or out of the overflow. Otherwise that can happen only to items of its own cluster that start after it. In both cases, widths and room may change.
+- Say that you also add one item, with no old lane, at the end of the list. If a lane within its cluster's new width is free all along it, it's placed, and no other item changes lanes or moves into or out of the overflow. Otherwise that can happen only to items of its own cluster that start after it, unless there's a limit and it has a higher priority than an item there. Then it can happen to earlier ones in that cluster too, but none of higher priority than it moves into or out of the overflow. In every case, widths and room may change.
 
 ### Where the proofs stop
-- The two proofs about the next layout need the same times, gap and limit, the items in the same order, and every lane passed back, with none for an item that overflowed. If you remove an item, change its times, add several or change the limit, each layout still follows the first list, but no proof limits how many items move or overflow. It can be nearly all of a cluster, even where a few would do.
+- The two proofs about the next layout need the same times, priorities, gap and limit, the items in the same order, and every lane passed back, with none for an item that overflowed. If you remove an item, change its times or priority, add several or change the limit, each layout still follows the first list, but no proof limits how many items move or overflow. It can be nearly all of a cluster, even where a few would do.
 - All of the proofs assume that Stet's standard library, such as its sort and its heap, does what it claims.
 
 ## What's only tested
-- The time. test/large.stet arranges about 200,000 items in 15 shapes, including gaps, lane limits and old lanes that clash. It fails if one large list takes over 12 times as long as 64 small ones with as many items in all, in each of three tries. That catches quadratic time in those shapes, but wouldn't catch an extra factor of log n.
+- The time. test/large.stet arranges about 200,000 items in 20 shapes, including gaps, lane limits, old lanes that clash and a different priority for each item. It fails if one large list takes over 12 times as long as 64 small ones with as many items in all, in each of three tries. That catches quadratic time in those shapes, but wouldn't catch an extra factor of log n.
 - That the two rules about the next layout also hold if you reorder the items. The tests try them reversed and shuffled.
+- The two recipes for priorities.
+- That taking the priorities away changes no cluster, and no placement outside a ranked cluster. The rules above are proved for both layouts, but only the tests compare the two.
 - The text of each `Problem`, and the demo's drawing.
 
 The tests also compare generated layouts, lane for lane, with a slow model of the rules. None of the rules above relies on a check at run time.
