@@ -65,11 +65,6 @@ pub fn find_left_out(reach: [Size], priorities: [Int?], limit: Size) -> List<Boo
   for done, turn in ranking {
     spec choice = Choice { reach, priorities, limit, left_out }
 
-    invariant left_out.size == reach.size and shown.size() == reach.size
-    invariant every other in 0..reach.size {
-      if left_out[other] { priorities[other] is not none }
-    }
-
     invariant every at in 0..reach.size { shown.count(at) == choice.load(at) <= limit }
     invariant every later in done..ranking.size { left_out[ranking[later]] }
     invariant every earlier in 0..done {
@@ -80,6 +75,7 @@ pub fn find_left_out(reach: [Size], priorities: [Int?], limit: Size) -> List<Boo
       }
     }
 
+    // All that are shown so far outrank this turn, so it never gives way to a lower one.
     prove every other in 0..reach.size {
       if priorities[other] is not none and not left_out[other] { outranks(priorities, other, turn) }
     }
@@ -103,7 +99,6 @@ fn highest_first(priorities: [Int?]) -> List<Size> {
 
   var ranked = List<(Int, Size)>()
   for turn, priority in priorities {
-    invariant every pair in ranked { pair.1 < turn and priorities[pair.1] == pair.0 }
     invariant every done in 0..turn {
       if priorities[done] is some(value) { ranked.has((value, done)) }
     }

@@ -112,7 +112,6 @@ proof fn grouped_overflow(
   claim groups_are_linked(items, gap, groups)
   claim groups_are_apart(gap, groups)
 
-  prove every index in 0..items.size { overflow.turn(index) == passes.turn_of[index] }
   prove every group in groups {
     every index in group.items { index < items.size }
   }
@@ -124,11 +123,6 @@ proof fn grouped_overflow(
         items[first].start < items[second].start and items[first].end + gap <= items[second].start
       }
     }
-  } by {
-    prove passes.turn_of[first]
-      < passes.turns.reach[passes.turn_of[first]]
-      <= passes.turn_of[second]
-    prove not is_running(items[first], gap, items[second].start)
   }
 
   prove every b in 0..groups.size {

@@ -29,10 +29,6 @@ proof fn chosen_turn_is_placed(turns: Turns, lanes: [Size?], choice: Choice, tur
 
   if choice.priorities[turn] is not none and not choice.left_out[turn] and lanes[turn] is none {
     (last, limit) = (turns.batch_ends[turn] - 1, choice.limit)
-    prove choice.covers(turn, last)
-    prove every lane in 0..limit {
-      any other in 0..lanes.size { choice.covers(other, last) and lane_at(lanes, other) == lane }
-    }
 
     each_lane_needs_one(
       lanes.size,
@@ -40,8 +36,6 @@ proof fn chosen_turn_is_placed(turns: Turns, lanes: [Size?], choice: Choice, tur
       other => if other == turn { limit } else { lane_at(lanes, other) },
       limit + 1,
     )
-
-    prove choice.load(last) > limit
   }
 }
 
@@ -159,15 +153,6 @@ proof fn lower_priorities_hide_nothing(items: [Item], gap: Int, max_lanes: Int?,
   require is_well_formed(items, layout), clusters_are_linked(items, gap, layout)
   require overflows_only_when_full(items, gap, max_lanes, layout)
   claim never_yields_to_lower(items, gap, max_lanes, layout)
-
-  prove every index in 0..items.size {
-    if layout.placements[index] is none {
-      max_lanes is some(limit)
-        and any moment: Int { is_full_at(items, gap, layout, index, moment, limit) }
-    }
-  } by {
-    overflow_found_it_full(items, gap, max_lanes, layout, index)
-  }
 }
 
 // Says that the layout was made from the turns that were chosen by the priorities of their items.
@@ -212,10 +197,6 @@ proof fn choice_is_kept(
 
   claim has_choice(items, passes, choice, layout)
 
-  prove every turn in 0..items.size {
-    layout.cluster_of[order[turn]] == clustering.cluster_of[turn]
-  }
-
   prove every index in 0..items.size {
     is_ranked(items, layout, index) == is_mixed(items, layout.clusters[layout.cluster_of[index]])
   } by {
@@ -225,7 +206,6 @@ proof fn choice_is_kept(
     }
   }
 
-  prove has_priorities(items, order, layout, choice.priorities)
   prove follows_choice(passes.turns, passes.lanes, choice)
   prove every turn in 0..items.size {
     choice.left_out[turn] == is_left_out(items, layout, order[turn])

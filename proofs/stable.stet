@@ -144,7 +144,6 @@ proof fn new_item_keeps_clear(redraw: Redraw, clear: Int) {
     prove every other in 0..items.size {
       if overlap(next[other], new, gap) { redraw.is_shown_alike(other) }
     } by {
-      prove after.cluster_of[other] == after.cluster_of[items.size]
       ranked_item_is_shown_alike(redraw, other)
     }
 
@@ -223,7 +222,8 @@ proof fn overflow_stays(redraw: Redraw, index: Int) {
   }
 }
 
-// A cluster that was over the limit still is, so it's either ranked or all of one priority.
+// Unless its cluster is now ranked, that has no overflow or just one priority. Then the items that
+// filled the limit are shown, or start no later than this one and so have stayed.
 proof fn hidden_item_stays(redraw: Redraw, index: Int) {
   spec items = redraw.items
 
@@ -243,15 +243,6 @@ proof fn hidden_item_stays(redraw: Redraw, index: Int) {
   if is_ranked(next, after, index) {
     ranked_item_is_shown_alike(redraw, index)
   } else {
-    widths_only_grow(redraw, index)
-    prove width_in(after, index) < needed_in(after, index)
-    prove every other in 0..items.size {
-      if overlap(items[other], items[index], gap) {
-        after.cluster_of[other] == after.cluster_of[index]
-          and items[other].priority == items[index].priority
-      }
-    }
-
     overflow_stays(redraw, index)
   }
 }
@@ -270,7 +261,6 @@ proof fn higher_item_is_shown_alike(redraw: Redraw, index: Int) {
     ranked_item_is_shown_alike(redraw, index)
   } else {
     widths_only_grow(redraw, index)
-    prove width_in(redraw.after, index) == needed_in(redraw.after, index)
   }
 }
 

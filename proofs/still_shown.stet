@@ -125,7 +125,6 @@ proof fn room_is_still_there(redraw: Redraw, index: Int, clear: Int) {
 
   Redraw { items, gap, max_lanes, before, after, .. } = redraw
   if lane_in(after, index) is none and max_lanes is some(limit) {
-    prove is_outranked(next, gap, max_lanes, after, index, limit)
     prove every moment: Int {
       if is_running(next[index], gap, moment) {
         any lane in 0..limit {
@@ -172,19 +171,12 @@ proof fn ranked_item_is_shown_alike(redraw: Redraw, index: Int) {
       redraw.is_shown_alike(other)
     }
   } by {
-    prove after.cluster_of[other] == after.cluster_of[index]
     ranked_item_is_shown_alike(redraw, other)
   }
 
   if was_shown {
+    // Its old lane puts it ahead of the hidden items that it ties with, and of the new one.
     prove had_lane_below(next[index], max_lanes)
-    prove every other in 0..items.size {
-      if lane_in(after, other) is not none
-          and overlap(next[other], next[index], gap)
-          and ranks_before(next, max_lanes, other, index) {
-        lane_in(before, other) is not none
-      }
-    }
 
     if next.size > items.size and has_clear_lane(items, next, gap, before, after) {
       prove every clear in 0..width_in(after, items.size) {
