@@ -362,7 +362,7 @@ test "a new item moves only later ones in its cluster, and none if a lane is fre
   Case(drawn, gap, limit).check_adding(extra.start, extra.start + extra.length)
 }
 
-test "with priorities, every layout follows the rules, and a new item disturbs no more than it may" (
+test "with priorities, a layout follows the rules, and a new item disturbs no more than it may" (
   drawn: List<(Drawn, Priority)>,
   extra: Drawn,
   priority: Priority,
