@@ -22,15 +22,17 @@ import ./passes/sweep {
   Sweep, ends_batches, goes_before, had_lane_below, is_dealing_order, is_order, is_reach,
   is_running, is_sweep, old_lane_within,
 }
-import ./passes/widening { find_stops, is_stop }
+import ./passes/widening { find_floors, find_stops, is_stop }
 
 pub type Item = sweep.Item
 
-// Where an item goes. Widened, it covers `1 + room` of `width` equal lanes, starting at `lane`.
+// Where an item goes. Widened, it covers `room_below + 1 + room` of `width` equal lanes, starting
+// at `lane - room_below`.
 pub data Placement {
-  lane: Size,   // Counted from 0.
-  room: Size,   // How many of the next higher lanes it can widen into.
-  width: Size,  // How many lanes its cluster uses.
+  lane: Size,            // Counted from 0.
+  room: Size,            // How many of the next higher lanes it can widen into.
+  width: Size,           // How many lanes its cluster uses.
+  room_below: Size = 0,  // How many of the next lower lanes it can widen into.
 }
 
 // A group of items that are linked by overlaps, counting the gap.
@@ -128,11 +130,17 @@ pub fn arrange(items: [Item], gap: Int = 0, max_lanes: Int? = none) -> Layout fa
   turns = Turns { reach, batch_ends, widths, old_lanes }
   lanes = deal(turns)
   stops = find_stops(reach, widths, lanes)
+  floors = find_floors(reach, widths, lanes, stops)
 
   turn_of = turns_by_item(order)
   placements = turn_of.map(turn => {
     lane = try lanes[turn]
-    some(Placement { lane, room: stops[turn] - lane - 1, width: widths[turn] })
+    some(Placement {
+      lane,
+      room: stops[turn] - lane - 1,
+      width: widths[turn],
+      room_below: lane - floors[turn],
+    })
   })
 
   layout = Layout {

@@ -1,7 +1,7 @@
-// Finds how far each turn can widen toward the higher lanes.
+// Finds how far each turn can widen, first toward the higher lanes and then toward the lower ones.
 //
-// An item stops short of the own lane of every higher item that it overlaps, and nothing widens
-// toward the lower lanes, so two items never widen into the same space.
+// An item stops short of the own lane of every higher item that it overlaps, and of all that a
+// lower one has widened into, so two items never widen into the same space.
 
 import ./dealing { is_packed }
 import ./max_tree { MaxTree }
@@ -48,6 +48,16 @@ pub fn find_stops(reach: [Size], widths: [Size], lanes: [Size?]) -> List<Size> {
 
   stops = stop_at_earlier(reach, widths, lanes)
   stop_at_later(reach, stops, lanes)
+}
+
+// Returns, for each turn that has a lane, the lowest lane that it can widen into. That's the
+// highest stop of the lower items that it overlaps, or else 0.
+pub fn find_floors(reach: [Size], widths: [Size], lanes: [Size?], stops: [Size]) -> List<Size> {
+  // This is the search for stops again, with the lanes numbered from the other side. Each turn
+  // stands in the last lane of its room, since that's the one that a higher item runs into.
+  count = lane_count(widths)
+  mirrored = List.filled_by(lanes.size, turn => lanes[turn].map(_ => Size(count - stops[turn])))
+  find_stops(reach, List.filled(lanes.size, count), mirrored).map(stop => Size(count - stop))
 }
 
 // Lowers each turn's bound to the nearest lane that holds an earlier turn that it overlaps.

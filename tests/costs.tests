@@ -67,12 +67,6 @@ test "an old lane past the cluster's width can cost another item its own" {
   expect lanes(arrange([was_in(2, 0, 2)] + others)) == [0, 1, 0]
 }
 
-test "an item in a high lane doesn't widen into an empty one below it" {
-  layout = arrange([span(0, 9), span(0, 2), span(0, 2), was_in(2, 5, 7)])
-  expect lanes(layout) == [0, 1, 2, 2]
-  expect layout.placements[3]?.room == 0
-}
-
 test "items of no length can share a lane when their starts are just the gap apart" {
   expect lanes(arrange([span(5, 5), span(6, 6)], gap: 1)) == [0, 0]
   expect lanes(arrange([span(5, 6), span(6, 7)], gap: 1)) == [0, 1]

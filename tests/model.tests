@@ -160,8 +160,8 @@ fn Case.check_widening(self, layout: Layout) {
   var covered = Set<(Size, Int)>()
   for index, placement in layout.placements {
     placed = placement else continue
-    expect placed.lane + placed.room < placed.width
-    for lane in placed.lane..=placed.lane + placed.room {
+    expect placed.room_below <= placed.lane and placed.lane + placed.room < placed.width
+    for lane in placed.lane - placed.room_below..=placed.lane + placed.room {
       for moment in @moments(index) {
         expect not covered.has((lane, moment))
         covered.add((lane, moment))
@@ -174,6 +174,30 @@ fn Case.check_widening(self, layout: Layout) {
     placed = placement else continue
     next = placed.lane + placed.room + 1
     expect next == placed.width or @moments(index).any(moment => covered.has((next, moment)))
+  }
+}
+
+// Counts the free lanes next to each item, a lane at a time. Only another item's own lane stops its
+// room, but that item's room stops its room below as well.
+fn Case.check_rooms(self, layout: Layout) {
+  for index, placement in layout.placements {
+    placed = placement else continue
+    others = @indexes()
+      .filter(other => other != index and @overlap(index, other))
+      .filter_map(other => layout.placements[other])
+
+    var room = 0, room_below = 0
+    for lane in placed.lane + 1..placed.width {
+      if others.any(other => other.lane == lane) { break }
+      room += 1
+    }
+
+    for lane in reverse 0..placed.lane {
+      if others.any(other => other.lane <= lane <= other.lane + other.room) { break }
+      room_below += 1
+    }
+
+    expect placed.room == room and placed.room_below == room_below
   }
 }
 
@@ -307,6 +331,7 @@ fn Case.check(self) {
   @check_lanes(layout)
   @check_groups(layout)
   @check_widening(layout)
+  @check_rooms(layout)
   @check_old_lanes(layout)
   expect lanes_of(layout) == @expected_lanes()
   expect layout.clusters.flat_map(cluster => cluster.items) == @dealing_order()

@@ -1,0 +1,85 @@
+// Room below, in layouts that were worked out by hand. The first six are the owner's own.
+
+import spanlanes { Item, Layout, Placement, arrange }
+
+fn span(start: Int, end: Int) -> Item { Item { start, end } }
+fn was_in(lane: Int, start: Int, end: Int) -> Item { Item { start, end, old_lane: lane } }
+fn lanes(layout: Layout) -> List<Size?> { layout.placements.map(placement => placement?.lane) }
+fn rooms(layout: Layout) -> List<Size?> { layout.placements.map(placement => placement?.room) }
+fn widths(layout: Layout) -> List<Size> { layout.clusters.map(cluster => cluster.width) }
+
+fn rooms_below(layout: Layout) -> List<Size?> {
+  layout.placements.map(placement => placement?.room_below)
+}
+
+test "an item that keeps a high lane widens into the empty one below it" {
+  layout = arrange([was_in(0, 0, 90), was_in(1, 0, 30), was_in(2, 0, 30), was_in(2, 40, 60)])
+  expect lanes(layout) == [0, 1, 2, 2] and widths(layout) == [3]
+  expect rooms(layout) == [0, 0, 0, 0] and rooms_below(layout) == [0, 0, 0, 1]
+}
+
+test "an item widens through lane 0, and both ways at once" {
+  early = [was_in(3, 0, 90), was_in(0, 0, 30), was_in(1, 0, 30), was_in(2, 0, 30)]
+  layout = arrange(early + [was_in(2, 30, 60), was_in(1, 60, 90)])
+  expect lanes(layout) == [3, 0, 1, 2, 2, 1] and widths(layout) == [4]
+  expect rooms(layout) == [0, 0, 0, 0, 0, 1] and rooms_below(layout) == [0, 0, 0, 0, 2, 1]
+}
+
+fn morning() -> List<Item> {
+  [was_in(2, 0, 90), was_in(0, 0, 30), was_in(1, 0, 20), was_in(1, 40, 60)]
+}
+
+test "room below counts the gap" {
+  (fits, too_close) = (arrange(morning(), gap: 10), arrange(morning(), gap: 11))
+  expect lanes(fits) == [2, 0, 1, 1] and lanes(too_close) == [2, 0, 1, 1]
+  expect rooms(fits) == [0, 0, 0, 0] and rooms_below(fits) == [0, 0, 0, 1]
+  expect rooms(too_close) == [0, 0, 0, 0] and rooms_below(too_close) == [0, 0, 0, 0]
+}
+
+test "a lane below has to be free all along the item" {
+  blocked = arrange(morning() + [was_in(0, 59, 80)])
+  expect lanes(blocked) == [2, 0, 1, 1, 0]
+  expect rooms(blocked) == [0, 0, 0, 0, 0] and rooms_below(blocked) == [0, 0, 0, 0, 0]
+
+  touching = arrange(morning() + [was_in(0, 60, 80)])
+  expect lanes(touching) == [2, 0, 1, 1, 0]
+  expect rooms(touching) == [0, 0, 0, 0, 1] and rooms_below(touching) == [0, 0, 0, 1, 0]
+}
+
+test "an item that overflows is never in the way" {
+  hidden = Item { start: 0, end: 100, priority: -1 }
+  layout = arrange([was_in(0, 0, 30), was_in(1, 0, 30), hidden, was_in(1, 50, 70)], max_lanes: 2)
+  expect lanes(layout) == [0, 1, none, 1] and layout.overflow == [2] and widths(layout) == [2]
+  expect rooms(layout) == [0, 0, none, 0] and rooms_below(layout) == [0, 0, none, 1]
+}
+
+test "with no old lanes, no item has room below" {
+  layout = arrange([span(0, 90), span(0, 30), span(0, 30), span(40, 60)])
+  expect lanes(layout) == [0, 1, 2, 1]
+  expect rooms(layout) == [0, 0, 0, 1] and rooms_below(layout) == [0, 0, 0, 0]
+}
+
+test "an item in a high lane has room below when the others are new too" {
+  layout = arrange([span(0, 9), span(0, 2), span(0, 2), was_in(2, 5, 7)])
+  expect lanes(layout) == [0, 1, 2, 2]
+  expect layout.placements[3] == Placement { lane: 2, room: 0, width: 3, room_below: 1 }
+}
+
+test "a lane that a lower item widens into isn't free, whichever of them starts first" {
+  early = [was_in(3, 0, 99), was_in(0, 0, 30), was_in(1, 0, 30), was_in(2, 0, 30)]
+  start = each(35, 40, 89)
+  layout = arrange(early + [was_in(0, start, start + 10), was_in(2, 40, 90)])
+  expect lanes(layout) == [3, 0, 1, 2, 0, 2]
+  expect rooms(layout) == [0, 0, 0, 0, 1, 0] and rooms_below(layout) == [0, 0, 0, 0, 0, 0]
+}
+
+test "an item gets the lanes that a lower one's room stops short of" {
+  early = List.filled_by(5, lane => was_in(lane, 0, if lane == 4 { 99 } else { 30 }))
+  layout = arrange(early + [was_in(0, 40, 60), was_in(2, 40, 50), was_in(3, 50, 70)])
+  expect lanes(layout)[5..] == [0, 2, 3]
+  expect rooms(layout)[5..] == [1, 1, 0] and rooms_below(layout)[5..] == [0, 0, 1]
+}
+
+test "code that builds a placement needn't give its room below" {
+  expect arrange([span(0, 9)]).placements == [Placement { lane: 0, room: 0, width: 1 }]
+}
