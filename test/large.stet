@@ -31,6 +31,8 @@ type Shape =
   | ranked_from_the_inside
   | ranked_in_small_clusters
   | ranked_in_many_groups
+  | far_above_free_lanes
+  | far_above_widened_items
 
 // What to arrange, and what should come of it, where that's known.
 type Case {
@@ -40,6 +42,7 @@ type Case {
   width: Int? = none,
   overflow: Int? = 0,
   groups: Int? = none,
+  room_below: Int? = none,  // The total over all of the items.
 }
 
 fn span(start: Int, end: Int, old_lane: Int? = none) -> Item { Item { start, end, old_lane } }
@@ -125,7 +128,26 @@ fn Shape.case(self, count: Int) -> Case {
       overflow: count - 2,
       groups: count - 2,
     }
+    // A long item in the top lane holds the cluster together, after a crowd has made it wide.
+    :far_above_free_lanes => Case {
+      items: crowd_under_long_item(half, count)
+        + List.filled_by(half, i => span(i, i + 1, half - 2)),
+      width: half,
+      room_below: half * (half - 2),
+    }
+    // In every other pair, the lower item overlaps the higher one, and widens right up to it.
+    :far_above_widened_items => Case {
+      items: crowd_under_long_item(half, count)
+        + List.filled_by(quarter, i => span(2 * i, 2 * i + 1, half - 2))
+        + List.filled_by(quarter, i => span(2 * i + i % 2, 2 * i + i % 2 + 1, 0)),
+      width: half,
+      room_below: quarter / 2 * (half - 2),
+    }
   }
+}
+
+fn crowd_under_long_item(lanes: Int, end: Int) -> List<Item> {
+  List.filled(lanes - 1, span(-1, 0)) + [span(-1, end, lanes - 1)]
 }
 
 fn scattered(count: Int, longest: Int) -> List<Item> {
@@ -154,6 +176,9 @@ fn Case.check(self, layout: Layout) {
   if @overflow is some(expected) and layout.overflow.size != expected {
     panic("the wrong number of items overflowed")
   }
+
+  room_below = layout.placements.sum(placement => Int(placement?.room_below else 0))
+  if @room_below is some(expected) and room_below != expected { panic("the room below is wrong") }
 
   groups = layout.overflow_groups
   if @groups is some(expected) and groups.size != expected { panic("the groups are wrong") }
