@@ -25,7 +25,8 @@ pub spec fn is_well_formed(items: [Item], layout: Layout) -> Bool {
     and (every index in 0..items.size { layout.cluster_of[index] < layout.clusters.size })
     and every index in 0..items.size {
       if layout.placements[index] is some(placed) {
-        placed.lane + placed.room < placed.width
+        placed.room_below <= placed.lane
+          and placed.lane + placed.room < placed.width
           and placed.width == layout.clusters[layout.cluster_of[index]].width
       }
     }
@@ -38,7 +39,7 @@ pub spec fn lists_unplaced(placements: [Placement?], overflow: [Size]) -> Bool {
     and every index in 0..placements.size { placements[index] is not none or overflow.has(index) }
 }
 
-// Two items that overlap have no lane in common, even when both are fully widened.
+// Two items that overlap have no lane in common, even when both are fully widened both ways.
 pub spec fn has_no_collision(items: [Item], gap: Int, layout: Layout) -> Bool {
   require is_well_formed(items, layout)
 
@@ -48,7 +49,8 @@ pub spec fn has_no_collision(items: [Item], gap: Int, layout: Layout) -> Bool {
           and overlap(items[a], items[b], gap)
           and layout.placements[a] is some(first)
           and layout.placements[b] is some(second) {
-        first.lane + first.room < second.lane or second.lane + second.room < first.lane
+        first.lane + first.room < second.lane - second.room_below
+          or second.lane + second.room < first.lane - first.room_below
       }
     }
   }
@@ -63,6 +65,22 @@ pub spec fn widens_fully(items: [Item], gap: Int, layout: Layout) -> Bool {
       any other in 0..items.size {
         layout.placements[other] is some(blocker)
           and blocker.lane == placed.lane + placed.room + 1
+          and overlap(items[index], items[other], gap)
+      }
+    }
+  }
+}
+
+// Each item's room below takes in lane 0, or the lane under it is the last that an item that it
+// overlaps covers with its own lane and its room.
+pub spec fn widens_fully_below(items: [Item], gap: Int, layout: Layout) -> Bool {
+  require is_well_formed(items, layout)
+
+  every index in 0..items.size {
+    if layout.placements[index] is some(placed) and placed.room_below < placed.lane {
+      any other in 0..items.size {
+        layout.placements[other] is some(blocker)
+          and blocker.lane + blocker.room == placed.lane - placed.room_below - 1
           and overlap(items[index], items[other], gap)
       }
     }

@@ -22,7 +22,7 @@ import ./passes/sweep {
   Sweep, ends_batches, goes_before, had_lane_below, is_dealing_order, is_order, is_reach,
   is_running, is_sweep, old_lane_within,
 }
-import ./passes/widening { find_floors, find_stops, is_stop }
+import ./passes/widening { find_floors, find_stops, is_floor, is_stop }
 
 pub type Item = sweep.Item
 
@@ -87,6 +87,7 @@ pub fn arrange(items: [Item], gap: Int = 0, max_lanes: Int? = none) -> Layout fa
   claim if succeeds { lists_unplaced(result.placements, result.overflow) }
   claim if succeeds { has_no_collision(items, gap, result) }
   claim if succeeds { widens_fully(items, gap, result) }
+  claim if succeeds { widens_fully_below(items, gap, result) }
   claim if succeeds { keeps_old_lanes(items, gap, max_lanes, result) }
   claim if succeeds { picks_best_lanes(items, gap, max_lanes, result) }
   claim if succeeds { clusters_are_linked(items, gap, result) }
@@ -151,7 +152,7 @@ pub fn arrange(items: [Item], gap: Int = 0, max_lanes: Int? = none) -> Layout fa
     overflow_groups: group_overflow(items, order, reach, clustering.cluster_of, lanes),
   }
 
-  spec passes = Passes { order, turn_of, turns, lanes, stops }
+  spec passes = Passes { order, turn_of, turns, lanes, stops, floors }
   spec choice = Choice { reach, priorities, limit: lane_limit, left_out }
   prove is_well_formed(items, layout)
   proof choice_is_kept(items, gap, passes, clustering, choice, layout)

@@ -21,7 +21,8 @@ pub spec fn passes_back(items: [Item], layout: Layout, next: [Item]) -> Bool {
   }
 }
 
-// Passing a layout's lanes back in changes no item's lane, room or width, or whether it overflows.
+// Passing a layout's lanes back in changes no item's lane, room, room below or width, or whether it
+// overflows.
 pub proof fn redrawing_moves_nothing(items: [Item], next: [Item], gap: Int, max_lanes: Int?) {
   claim if arrange(items, gap, max_lanes) returns before
       and passes_back(items, before, next)

@@ -37,6 +37,22 @@ pub spec fn is_stop(
     })
 }
 
+// Says whether floor is the highest stop of the lower turns that this one overlaps, or else is 0.
+pub spec fn is_floor(reach: [Size], lanes: [Size?], stops: [Size], turn: Int, floor: Int) -> Bool {
+  require lanes.size == reach.size and stops.size == reach.size and 0 <= turn < reach.size
+
+  lane = lanes[turn] else return true
+  0 <= floor <= lane
+    and (every other in 0..reach.size {
+      if lanes[other] is some(its) and its < lane and turns_overlap(reach, turn, other) {
+        stops[other] <= floor
+      }
+    })
+    and (floor == 0 or any other in 0..reach.size {
+      lanes[other] is not none and stops[other] == floor and turns_overlap(reach, turn, other)
+    })
+}
+
 // Returns, for each turn that has a lane, the first higher lane that it can't widen into. That's
 // the nearest one with an item that overlaps it, or else its width.
 pub fn find_stops(reach: [Size], widths: [Size], lanes: [Size?]) -> List<Size> {
@@ -53,6 +69,14 @@ pub fn find_stops(reach: [Size], widths: [Size], lanes: [Size?]) -> List<Size> {
 // Returns, for each turn that has a lane, the lowest lane that it can widen into. That's the
 // highest stop of the lower items that it overlaps, or else 0.
 pub fn find_floors(reach: [Size], widths: [Size], lanes: [Size?], stops: [Size]) -> List<Size> {
+  proved require is_packed(reach, widths, lanes) and stops.size == lanes.size
+  proved require every turn in 0..lanes.size {
+    is_stop(reach, lanes, turn, 0, lanes.size, widths[turn], stops[turn])
+  }
+
+  claim result.size == lanes.size
+  claim every turn in 0..lanes.size { is_floor(reach, lanes, stops, turn, result[turn]) }
+
   // This is the search for stops again, with the lanes numbered from the other side. Each turn
   // stands in the last lane of its room, since that's the one that a higher item runs into.
   count = lane_count(widths)

@@ -9,6 +9,7 @@ spec data Passes {
   turns: Turns,
   lanes: List<Size?>,
   stops: List<Size>,
+  floors: List<Size>,
 }
 
 spec fn is_inverse(order: [Size], turn_of: [Size]) -> Bool {
@@ -21,18 +22,20 @@ spec fn is_inverse(order: [Size], turn_of: [Size]) -> Bool {
 
 // Says that each pass did its job, and that the layout has their answers.
 spec fn is_assembled(items: [Item], gap: Int, passes: Passes, layout: Layout) -> Bool {
-  Passes { order, turn_of, turns, lanes, stops } = passes
+  Passes { order, turn_of, turns, lanes, stops, floors } = passes
   Turns { reach, batch_ends, widths, old_lanes } = turns
   is_well_formed(items, layout)
     and is_sweep(items, gap, order, reach)
     and is_inverse(order, turn_of)
     and lanes.size == items.size
     and stops.size == items.size
+    and floors.size == items.size
     and ends_batches(items, order, batch_ends)
     and turns.is_dealt(lanes)
     and (every turn in 0..items.size {
       is_stop(reach, lanes, turn, 0, items.size, widths[turn], stops[turn])
     })
+    and (every turn in 0..items.size { is_floor(reach, lanes, stops, turn, floors[turn]) })
     and (every index in 0..items.size {
       widths[turn_of[index]]
         == if is_left_out(items, layout, index) { 0 } else { width_in(layout, index) }
@@ -48,6 +51,7 @@ spec fn is_assembled(items: [Item], gap: Int, passes: Passes, layout: Layout) ->
       if layout.placements[index] is some(placed) {
         lanes[turn_of[index]] == placed.lane
           and stops[turn_of[index]] == placed.lane + placed.room + 1
+          and floors[turn_of[index]] == placed.lane - placed.room_below
       } else {
         lanes[turn_of[index]] is none
       }
@@ -62,6 +66,7 @@ proof fn no_collision(items: [Item], gap: Int, passes: Passes, layout: Layout) {
 proof fn full_widening(items: [Item], gap: Int, passes: Passes, layout: Layout) {
   require is_assembled(items, gap, passes, layout)
   claim widens_fully(items, gap, layout)
+  claim widens_fully_below(items, gap, layout)
 }
 
 proof fn same_taken(
