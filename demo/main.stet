@@ -1,5 +1,5 @@
 // Draws a morning's meetings four times: as planned, with one added, on a narrow screen, and in one
-// lane with a priority.
+// lane with a priority. Then draws an afternoon, before and after a meeting is canceled.
 
 import spanlanes { Item, Layout, OverflowGroup }
 
@@ -34,7 +34,7 @@ fn draw_row(meetings: [Meeting], layout: Layout, time: Int) -> Text {
     placed = layout.placements[index] else continue
     if not (meeting.when.start <= time < meeting.when.end) { continue }
 
-    left = columns * placed.lane / placed.width
+    left = columns * (placed.lane - placed.room_below) / placed.width
     right = columns * (placed.lane + 1 + placed.room) / placed.width - 1
     inside = right - left - 2
     cell = if time == meeting.when.start {
@@ -88,4 +88,19 @@ fn main() {
   meetings[0].when.priority = 1
   single = lay_out(edit meetings, max_lanes: 1)
   draw("With one lane, when the workshop matters most", meetings, single)
+
+  var afternoon: List<Meeting> = [
+    meeting("Training", 13, 0, 90),
+    meeting("Interview", 13, 0, 30),
+    meeting("Support", 13, 0, 30),
+    meeting("Planning", 13, 45, 45),
+    meeting("Quarterly budget review", 14, 0, 30),
+  ]
+
+  busy = lay_out(edit afternoon)
+  draw("A busy afternoon", afternoon, busy)
+
+  afternoon.retain(meeting => meeting.title != "Planning")
+  canceled = lay_out(edit afternoon)
+  draw("With planning canceled, the review keeps its lane and widens left", afternoon, canceled)
 }

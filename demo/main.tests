@@ -16,3 +16,14 @@ test "the demo draws meetings side by side, widened and overflowing" {
     "10:15 +1 more until 11:15: Review",
   ]
 }
+
+test "the demo's budget review widens into the lane below it, which makes room for its title" {
+  var stdout = FakeStdout.new()
+  code = with Console = edit stdout { main() }
+  expect code == 0
+  text = stdout.out.utf8_lossy()
+  expect text.lines().filter(line => line.starts_with("14:00")) == [
+    "14:00 |                 | |                 | + Quarterly budget+",
+    "14:00 |                 | + Quarterly budget review ------------+",
+  ]
+}
