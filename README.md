@@ -13,12 +13,14 @@ fn main() {
     Item { start: 15, end: 45 },
     Item { start: 60, end: 90 },
     Item { start: 20, end: 40, priority: -1 },
+    Item { start: 120, end: 150, old_lane: 1 },
   ]
 
   layout = spanlanes.arrange(items, gap: 5, max_lanes: 2)
   for index, placement in layout.placements {
     if placement is some(at) {
-      Console.print("item {index} is in lane {at.lane} of {at.width}, with room for {at.room} more")
+      (first, last) = (at.lane - at.room_below, at.lane + at.room)
+      Console.print("item {index} is in lane {at.lane} of {at.width}, and covers {first} to {last}")
     }
   }
 
@@ -28,12 +30,13 @@ fn main() {
 }
 ```
 ```text
-item 1 is in lane 1 of 2, with room for 0 more
-item 2 is in lane 0 of 2, with room for 0 more
-item 3 is in lane 0 of 2, with room for 1 more
+item 1 is in lane 1 of 2, and covers 1 to 1
+item 2 is in lane 0 of 2, and covers 0 to 0
+item 3 is in lane 0 of 2, and covers 0 to 1
+item 5 is in lane 1 of 2, and covers 0 to 1
 +2 more from 0 to 480: [0, 4]
 ```
-To draw an item across a column, start it at `lane / width` of the way across, and make it `(1 + room) / width` wide. demo/main.stet draws a calendar that way, with a marker for each overflow group, and remembers its lanes between layouts. Build and run it with `stet run demo/main.stet`.
+To draw an item across a column, start it at `(lane - room_below) / width` of the way across, and make it `(room_below + 1 + room) / width` wide. Its `lane` is still the one to pass back next time. demo/main.stet draws a calendar that way, with a marker for each overflow group, and remembers its lanes between layouts. Build and run it with `stet run demo/main.stet`.
 
 ## The call
 `arrange(items, gap: 0, max_lanes: none)` takes items in any order, and knows each by its index in that list.
@@ -48,7 +51,7 @@ To draw an item across a column, start it at `lane / width` of the way across, a
 
 | You get | What it holds |
 |-|-|
-| `placements` | For each item, none if it overflowed. Otherwise its `lane` (from 0), its cluster's `width` in lanes, and its `room`: how many of the next higher lanes it can widen into. |
+| `placements` | For each item, none if it overflowed. Otherwise its `lane` (from 0), its cluster's `width` in lanes, its `room`: how many of the next higher lanes it can widen into, and its `room_below`: how many of the next lower ones. A lane that's in the `room` of an item that it overlaps is never in its `room_below`, so every item can widen both ways at once. |
 | `overflow` | The indexes of the items that found no lane, from lowest to highest. |
 | `clusters` | In order of time, each cluster's `start`, `end`, `width`, `lanes_needed` without a limit, and `items`, which include those that overflowed. |
 | `cluster_of` | For each item, its index in `clusters`. |
@@ -56,7 +59,7 @@ To draw an item across a column, start it at `lane / width` of the way across, a
 
 It fails with a `Problem` if an item ends before it starts, or if `gap` or `max_lanes` is negative. It takes O(n log n) time however the items overlap, which was about a second for a million of them in the slowest shape tried, with priorities or without.
 
-If you take an `Item` or a `Layout` apart with a pattern, end it with `..`, or name `priority` or `overflow_groups` too.
+If you take one of the package's values apart with a pattern, end it with `..` to allow for new fields.
 
 ## Priorities
 Priorities only matter in a cluster that's *ranked*, which means that it needs more lanes than the limit and its items don't all have the same priority. There, items are considered from highest priority to lowest. Each is shown unless, at some moment along it, those already chosen fill the limit. An old lane doesn't save an item from a higher priority. The shown items then get their lanes and room as if the others weren't there.
@@ -75,8 +78,9 @@ for edit item in items { item.priority = -item.end }
 
 ## What's proved
 These hold for every input. rules.stet has their exact wording, with the terms `is_running` and `goes_before` from passes/sweep.stet.
-- No two items in a lane overlap. Nor do any two collide when all of them are widened, and none leaves its cluster's width.
-- An item's room reaches its cluster's edge, or a lane with an item that it overlaps.
+- No two items in a lane overlap. Nor do any two collide when all of them are widened both ways, and none leaves its cluster's width.
+- An item's room reaches its cluster's edge, or the own lane of a shown item that it overlaps.
+- An item's room below takes in lane 0, or reaches a lane that a shown item that it overlaps covers with its own lane or its room.
 - A cluster's `lanes_needed` is the number of items at its busiest moment, counting the gap. Its width is that, or `max_lanes` if that's less, and each of those lanes is used.
 - Every item is either placed or listed once as overflow. It overflows only if its cluster needs more lanes than the limit and, at some moment along it, every allowed lane holds a shown item of its own priority or higher.
 - In a ranked cluster, those items all rank before it. In any other, each lane is in use at its start, by an item that goes before it or is keeping its old lane.
@@ -92,15 +96,15 @@ These hold for every input. rules.stet has their exact wording, with the terms `
 An item goes before another if it starts earlier. Of two that start together, it's the one with an old lane that the limit allows, then the longer, and then the one that was given first. An item ranks before another if it has a higher priority, or has the same and goes before it.
 
 stability.stet proves these of one layout and the next, with or without a lane limit, and whatever the priorities.
-- Passing the lanes back in changes no item's lane, room or width, or whether it overflows.
-- Say that you also add one item, with no old lane, at the end of the list. If a lane within its cluster's new width is free all along it, it's placed, and no other item changes lanes or moves into or out of the overflow. Otherwise that can happen only to items of its own cluster that start after it, unless there's a limit and it has a higher priority than an item there. Then it can happen to earlier ones in that cluster too, but none of higher priority than it moves into or out of the overflow. In every case, widths and room may change.
+- Passing the lanes back in changes no item's lane, room, room below or width, or whether it overflows.
+- Say that you also add one item, with no old lane, at the end of the list. If a lane within its cluster's new width is free all along it, it's placed, and no other item changes lanes or moves into or out of the overflow. Otherwise that can happen only to items of its own cluster that start after it, unless there's a limit and it has a higher priority than an item there. Then it can happen to earlier ones in that cluster too, but none of higher priority than it moves into or out of the overflow. In every case, widths, room and room below may change.
 
 ### Where the proofs stop
 - The two proofs about the next layout need the same times, priorities, gap and limit, the items in the same order, and every lane passed back, with none for an item that overflowed. If you remove an item, change its times or priority, add several or change the limit, each layout still follows the first list, but no proof limits how many items move or overflow. It can be nearly all of a cluster, even where a few would do.
 - All of the proofs assume that Stet's standard library, such as its sort and its heap, does what it claims.
 
 ## What's only tested
-- The time. test/large.stet arranges about 200,000 items in 20 shapes, including gaps, lane limits, old lanes that clash and a different priority for each item. It fails if one large list takes over 12 times as long as 64 small ones with as many items in all, in each of three tries. That catches quadratic time in those shapes, but wouldn't catch an extra factor of log n.
+- The time. test/large.stet arranges about 200,000 items in 22 shapes, including gaps, lane limits, old lanes that clash, much room below and a different priority for each item. It fails if one large list takes over 12 times as long as 64 small ones with as many items in all, in each of three tries. That catches quadratic time in those shapes, but wouldn't catch an extra factor of log n.
 - That the two rules about the next layout also hold if you reorder the items. The tests try them reversed and shuffled.
 - The two recipes for priorities.
 - That taking the priorities away changes no cluster, and no placement outside a ranked cluster. The rules above are proved for both layouts, but only the tests compare the two.

@@ -12,11 +12,13 @@ test "the example gives what the README shows" {
     Item { start: 15, end: 45 },
     Item { start: 60, end: 90 },
     Item { start: 20, end: 40, priority: -1 },
+    Item { start: 120, end: 150, old_lane: 1 },
   ]
 
   layout = arrange(items, gap: 5, max_lanes: 2)
-  expect lanes(layout) == [none, 1, 0, 0, none]
-  expect layout.placements.map(placement => placement?.room) == [none, 0, 0, 1, none]
+  expect lanes(layout) == [none, 1, 0, 0, none, 1]
+  expect layout.placements.map(placement => placement?.room) == [none, 0, 0, 1, none, 0]
+  expect layout.placements.map(placement => placement?.room_below) == [none, 0, 0, 0, none, 1]
   expect layout.overflow_groups == [OverflowGroup { start: 0, end: 480, cluster: 0, items: [0, 4] }]
 }
 
