@@ -66,6 +66,8 @@ pub fn find_left_out(reach: [Size], priorities: [Int?], limit: Size) -> List<Boo
     spec choice = Choice { reach, priorities, limit, left_out }
 
     invariant every at in 0..reach.size { shown.count(at) == choice.load(at) <= limit }
+
+    // A turn counts as left out until it has been considered.
     invariant every later in done..ranking.size { left_out[ranking[later]] }
     invariant every earlier in 0..done {
       if left_out[ranking[earlier]] {

@@ -206,6 +206,7 @@ proof fn choice_is_kept(
     }
   }
 
+  // The lanes were dealt after the choice, so each turn that it chose is placed.
   prove follows_choice(passes.turns, passes.lanes, choice)
   prove every turn in 0..items.size {
     choice.left_out[turn] == is_left_out(items, layout, order[turn])
