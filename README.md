@@ -62,7 +62,7 @@ It fails with a `Problem` if an item ends before it starts, or if `gap` or `max_
 If you take one of the package's values apart with a pattern, end it with `..` to allow for new fields.
 
 ## Priorities
-Priorities only matter in a cluster that's *ranked*, which means that it needs more lanes than the limit and its items don't all have the same priority. There, items are considered from highest priority to lowest. Each is shown unless, at some moment along it, those already chosen fill the limit. An old lane doesn't save an item from a higher priority. The shown items then get their lanes and room as if the others weren't there.
+Priorities only matter in a cluster that's *ranked*, which means that it needs more lanes than the limit and its items don't all have the same priority. There, items are considered from highest priority to lowest. Each is shown unless, at some moment along it, those already chosen fill the limit. An old lane doesn't save an item from a higher priority. The shown items then get their lanes and room as if the others weren't there, except that the cluster and its width stay the same.
 
 **To keep what was shown on screen,** rank it above the rest. It then stays shown as you add and remove other items, though it may change lanes. That needs its times, the gap and the limit to stay the same.
 ```stet
@@ -77,30 +77,38 @@ for edit item in items { item.priority = -item.end }
 ```
 
 ## What's proved
+The rules use two orders. An item *goes before* another if it starts earlier. Of two that start together, it's the one with an old lane that the limit allows, then the longer, and then the one that was given first. An item *ranks before* another if it has a higher priority, or has the same and goes before it.
+
 These hold for every input. rules.stet has their exact wording, with the terms `is_running` and `goes_before` from passes/sweep.stet.
 - No two items in a lane overlap. Nor do any two collide when all of them are widened both ways, and none leaves its cluster's width.
-- An item's room reaches its cluster's edge, or the own lane of a shown item that it overlaps.
-- An item's room below takes in lane 0, or reaches a lane that a shown item that it overlaps covers with its own lane or its room.
+- An item's room stops only at its cluster's edge, or at the lane of an item that it overlaps.
+- Its room below stops only at its cluster's edge, or at the lane or the room of an item that it overlaps. So a short item that widens can keep a long one in a higher lane thin.
 - A cluster's `lanes_needed` is the number of items at its busiest moment, counting the gap. Its width is that, or `max_lanes` if that's less, and each of those lanes is used.
-- Every item is either placed or listed once as overflow. It overflows only if its cluster needs more lanes than the limit and, at some moment along it, every allowed lane holds a shown item of its own priority or higher.
-- In a ranked cluster, those items all rank before it. In any other, each lane is in use at its start, by an item that goes before it or is keeping its old lane.
-- An item gets its old lane, unless it overflows in a ranked cluster, or that lane is outside its cluster's width, or is in use at its start by an item that started earlier, or that had the same lane and goes before it.
-- An item that's placed, but not in an old lane of its own, takes the lowest free lane that isn't the old lane of a later item that it overlaps. If there's no such lane, it takes the free one that's wanted last. The old lanes of items that overflow in a ranked cluster don't count.
+- Every item is either placed or listed once as overflow.
+- An item overflows only if its cluster needs more lanes than the limit and, at some moment along it, every allowed lane holds a shown item of its own priority or higher. In a ranked cluster, those items all rank before it. In any other, that moment is its start, and each of them goes before it or is keeping its old lane.
+- An item gets its old lane, unless one of these is true:
+  - That lane is outside its cluster's width.
+  - An item that started earlier is still in that lane.
+  - An item that starts with it and goes before it had that lane too, and keeps it.
+  - It overflows in a ranked cluster.
+- A shown item that has no old lane, or can't have it, takes the lowest free lane that isn't the old lane of a later item that it overlaps. If there's no such lane, it takes the free one that such an item comes back to last. The old lanes of items that overflow in a ranked cluster don't count.
 - In `cluster_of`, two items share a cluster exactly when a chain of overlaps links them.
-- A cluster's `items` are just those that `cluster_of` puts in it, each once, in the order that they go. Its `start` and `end` are their earliest start and latest end. Clusters are in order of time, and at least the gap apart.
+- A cluster's `items` are just those that `cluster_of` puts in it, each once, in the order that they go.
 - Every overflow item is in exactly one group, and no shown item is in any. Two share a group exactly when a chain of overlaps among overflow items links them.
-- A group names its items' cluster, and lists each of them once, in the order that they go. Its `start` and `end` are their earliest start and latest end. Groups are in order of time, and at least the gap apart.
-- Only the input listed above is refused. The `Problem` is one that the input has, and an item that it names is the first bad one.
+- A group names its items' cluster, and lists each of them once, in the order that they go.
+- A cluster or a group runs from its items' earliest start to their latest end. Clusters are in order of time and at least the gap apart, and so are groups.
+- A call is refused exactly when an item ends before it starts, or `gap` or `max_lanes` is negative. The `Problem` is one that the input has, and an item that it names is the first bad one.
 - Every call ends, and none panics unless memory or the stack runs out.
-
-An item goes before another if it starts earlier. Of two that start together, it's the one with an old lane that the limit allows, then the longer, and then the one that was given first. An item ranks before another if it has a higher priority, or has the same and goes before it.
 
 stability.stet proves these of one layout and the next, with or without a lane limit, and whatever the priorities.
 - Passing the lanes back in changes no item's lane, room, room below or width, or whether it overflows.
-- Say that you also add one item, with no old lane, at the end of the list. If a lane within its cluster's new width is free all along it, it's placed, and no other item changes lanes or moves into or out of the overflow. Otherwise that can happen only to items of its own cluster that start after it, unless there's a limit and it has a higher priority than an item there. Then it can happen to earlier ones in that cluster too, but none of higher priority than it moves into or out of the overflow. In every case, widths, room and room below may change.
+- Say that you also add one item, with no old lane, at the end of the list. Any width, room or room below may then change, but there are limits on which items *move*: change lanes, or go into or out of the overflow.
+  - If a lane within its cluster's new width is free all along it, it's shown, and no other item moves.
+  - Otherwise only items of its own cluster can move. They all start after it, unless there's a limit and it has a higher priority than an item in that cluster.
+  - No item of higher priority than it goes into or out of the overflow.
 
 ### Where the proofs stop
-- The two proofs about the next layout need the same times, priorities, gap and limit, the items in the same order, and every lane passed back, with none for an item that overflowed. If you remove an item, change its times or priority, add several or change the limit, each layout still follows the first list, but no proof limits how many items move or overflow. It can be nearly all of a cluster, even where a few would do.
+- The two proofs about the next layout need the same times, priorities, gap and limit, the items in the same order, and every lane passed back, with none for an item that overflowed. If you remove an item, change its times or priority, add several or change the limit, each layout still follows the rules for a single layout, but no proof limits how many items move or overflow. It can be nearly all of a cluster, even where a few would do.
 - All of the proofs assume that Stet's standard library, such as its sort and its heap, does what it claims.
 
 ## What's only tested
