@@ -240,7 +240,7 @@ fn Case.free_lanes(self, lanes: [Int?], index: Size) -> List<Int> {
     .filter(lane => not in_its_way.has(lane))
 }
 
-// Deals the lanes as "Other rules" says.
+// Deals the lanes as README.md and NOTES.md say.
 fn Case.expected_lanes(self) -> List<Int?> {
   left_out = @left_out()
   order = @dealing_order().filter(index => not left_out.has(index))
