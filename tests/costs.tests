@@ -42,6 +42,17 @@ test "removing an item can let in a hidden one, which hides all that were shown"
   expect arrange(items[1..], max_lanes: 1).overflow.size == many
 }
 
+test "narrowing the limit and widening it again can change what's hidden" {
+  var items: List<Item> = [was_in(0, 0, 60), was_in(1, 10, 30), span(10, 50)]
+  steps: List<(Int, List<Size?>)> = [(2, [0, 1, none]), (1, [0, none, none]), (2, [0, none, 1])]
+  for (limit, expected) in steps {
+    layout = arrange(items, max_lanes: limit)
+    expect lanes(layout) == expected
+    expect layout.placements.filter_map(at => at).all(at => at.room == 0 and at.room_below == 0)
+    items = drawn(items, max_lanes: limit)
+  }
+}
+
 test "a stretched item keeps its lane and moves all the others, unless it's passed as new" {
   var items = drawn([span(0, 5)] + meetings(10))
   items[0].end = 20 * many

@@ -162,3 +162,8 @@ test "bad input is refused" {
   expect arrange([span(0, 1)], gap: -1) fails :negative_gap
   expect arrange([span(0, 1)], max_lanes: -1) fails :negative_max_lanes
 }
+
+test "a bad gap is reported first, then a bad limit, and then a bad item" {
+  expect arrange([span(5, 4)], gap: -1, max_lanes: -1) fails :negative_gap
+  expect arrange([span(5, 4)], max_lanes: -1) fails :negative_max_lanes
+}

@@ -13,6 +13,10 @@ fn group(start: Int, end: Int, cluster: Size, items: [Size]) -> OverflowGroup {
 fn lanes(layout: Layout) -> List<Size?> { layout.placements.map(placement => placement?.lane) }
 fn rooms(layout: Layout) -> List<Size?> { layout.placements.map(placement => placement?.room) }
 
+fn rooms_below(layout: Layout) -> List<Size?> {
+  layout.placements.map(placement => placement?.room_below)
+}
+
 test "an all-day block with a low priority gives way to the meetings" {
   items = [span(0, 480, priority: -1), span(60, 120), span(120, 180), span(300, 330)]
   layout = arrange(items, max_lanes: 1)
@@ -107,6 +111,53 @@ test "a shown item doesn't stay out of the old lane of one that overflows" {
 test "a shown item widens over one that overflows" {
   items = [span(0, 9, priority: 1), span(0, 9, priority: 1), span(5, 30), span(20, 25)]
   expect rooms(arrange(items, max_lanes: 2)) == [0, 0, none, 1]
+}
+
+test "one more lane can hide an item that was shown" {
+  items = [
+    span(0, 10, priority: 2),
+    span(45, 60, priority: 2),
+    span(5, 30, priority: 1),
+    span(20, 50, priority: 1),
+    span(22, 28),
+  ]
+
+  narrow = arrange(items, max_lanes: 1)
+  expect lanes(narrow) == [0, 0, none, none, 0] and rooms(narrow) == [0, 0, none, none, 0]
+  expect rooms_below(narrow) == [0, 0, none, none, 0]
+  expect narrow.overflow_groups == [group(5, 50, 0, [2, 3])]
+
+  wide = arrange(items, max_lanes: 2)
+  expect lanes(wide) == [0, 1, 1, 0, none] and rooms(wide) == [0, 0, 0, 0, none]
+  expect rooms_below(wide) == [0, 0, 0, 0, none] and wide.overflow == [4]
+}
+
+test "with a limit of 0, there are still clusters and groups" {
+  layout = arrange([span(0, 10, priority: 1), span(5, 20, old_lane: 0), span(30, 30)], max_lanes: 0)
+  expect lanes(layout) == [none, none, none] and layout.overflow == [0, 1, 2]
+  expect layout.clusters == [
+    Cluster { start: 0, end: 20, width: 0, lanes_needed: 2, items: [0, 1] },
+    Cluster { start: 30, end: 30, width: 0, lanes_needed: 1, items: [2] },
+  ]
+
+  expect layout.overflow_groups == [group(0, 20, 0, [0, 1]), group(30, 30, 1, [2])]
+}
+
+test "a gap, a limit, old lanes and a priority work together, at times before 0" {
+  items = [
+    span(-60, 0, old_lane: 2),
+    span(-60, -40, old_lane: 0),
+    span(-60, -40, old_lane: 1),
+    span(-35, -35, old_lane: 1),
+    span(-50, -20, priority: -1),
+  ]
+
+  layout = arrange(items, gap: 5, max_lanes: 3)
+  expect layout.clusters
+    == [Cluster { start: -60, end: 0, width: 3, lanes_needed: 4, items: [0, 1, 2, 4, 3] }]
+  expect lanes(layout) == [2, 0, 1, 1, none] and layout.overflow == [4]
+  expect rooms(layout) == [0, 0, 0, 0, none] and rooms_below(layout) == [0, 0, 0, 1, none]
+  expect layout.overflow_groups == [group(-50, -20, 0, [4])]
 }
 
 test "a priority may be any Int" {

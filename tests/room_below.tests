@@ -80,6 +80,23 @@ test "an item gets the lanes that a lower one's room stops short of" {
   expect rooms(layout)[5..] == [1, 1, 0] and rooms_below(layout)[5..] == [0, 0, 1]
 }
 
+test "a short item that widens can take all of a long one's room below" {
+  items = [
+    was_in(0, 0, 600),
+    was_in(1, 0, 30),
+    was_in(2, 0, 30),
+    was_in(3, 0, 30),
+    was_in(3, 60, 480),
+  ]
+  before = arrange(items)
+  expect lanes(before) == [0, 1, 2, 3, 3]
+  expect rooms(before) == [0, 0, 0, 0, 0] and rooms_below(before) == [0, 0, 0, 0, 2]
+
+  after = arrange(items + [was_in(1, 60, 65)])
+  expect lanes(after) == [0, 1, 2, 3, 3, 1]
+  expect rooms(after) == [0, 0, 0, 0, 0, 1] and rooms_below(after) == [0, 0, 0, 0, 0, 0]
+}
+
 test "code that builds a placement needn't give its room below" {
   expect arrange([span(0, 9)]).placements == [Placement { lane: 0, room: 0, width: 1 }]
 }
