@@ -17,7 +17,9 @@ part proofs/used
 
 import ./passes/clustering { Clustering, are_peaks, is_numbered, is_split, running_at }
 import ./passes/dealing { Turns, deal }
-import ./passes/ranking { Choice, find_left_out }
+import ./passes/describing { describe_clusters, lists_turns, spans_turns }
+import ./passes/grouping { Overflow, group_overflow }
+import ./passes/ranking { Choice, find_left_out, is_mixed, ranked_priorities, ranks_turns }
 import ./passes/sweep {
   Sweep, ends_batches, goes_before, had_lane_below, is_dealing_order, is_order, is_reach,
   is_running, is_sweep, old_lane_within,
@@ -191,113 +193,4 @@ fn turns_by_item(order: [Size]) -> List<Size> {
   var turn_of = List.filled(order.size, Size(0))
   for turn, index in order { turn_of[index] = turn }
   turn_of
-}
-
-fn describe_clusters(
-  items: [Item],
-  order: [Size],
-  clustering: Clustering,
-  lane_limit: Size,
-) -> List<Cluster> {
-  proved require order.size == items.size and is_order(order)
-  proved require clustering.cluster_of.size == order.size
-  proved require is_numbered(clustering.cluster_of, clustering.peaks.size)
-  proved require every b in 0..order.size {
-    every a in 0..b { items[order[a]].start <= items[order[b]].start }
-  }
-
-  claim result.size == clustering.peaks.size
-  claim every number in 0..result.size {
-    result[number].lanes_needed == clustering.peaks[number]
-      and result[number].width == min(clustering.peaks[number], lane_limit)
-  }
-
-  claim lists_turns(order, clustering.cluster_of, result)
-  claim spans_turns(items, order, clustering.cluster_of, result)
-
-  var clusters = List<Cluster>()
-  for turn, index in order {
-    invariant clusters.size == if turn == 0 { 0 } else { clustering.cluster_of[turn - 1] + 1 }
-    invariant lists_turns(order, clustering.cluster_of[..turn], clusters)
-    invariant spans_turns(items, order, clustering.cluster_of[..turn], clusters)
-
-    Item { start, end, .. } = items[index]
-    number = clustering.cluster_of[turn]
-    if number == clusters.size {
-      lanes_needed = clustering.peaks[number]
-      clusters.push(Cluster {
-        start,
-        end,
-        width: min(lanes_needed, lane_limit),
-        lanes_needed,
-        items: [],
-      })
-    }
-
-    edit cluster = clusters[number]
-    cluster.end = max(cluster.end, end)
-    cluster.items.push(index)
-  }
-
-  clusters
-}
-
-// Returns each turn's priority, or none unless its cluster is ranked.
-fn ranked_priorities(
-  items: [Item],
-  order: [Size],
-  cluster_of: [Size],
-  clusters: [Cluster],
-) -> List<Int?> {
-  proved require order.size == items.size and is_order(order) and cluster_of.size == items.size
-  proved require lists_turns(order, cluster_of, clusters)
-  claim ranks_turns(items, order, cluster_of, clusters, result)
-
-  ranked = clusters.map(cluster => needs_ranking(items, cluster))
-  List.filled_by(order.size, turn => {
-    if ranked[cluster_of[turn]] { some(items[order[turn]].priority) } else { none }
-  })
-}
-
-fn needs_ranking(items: [Item], cluster: Cluster) -> Bool {
-  proved require every index in cluster.items { index < items.size }
-  claim result == is_mixed(items, cluster)
-
-  cluster.width < cluster.lanes_needed
-    and cluster.items.any(index => items[index].priority != items[cluster.items[0]].priority)
-}
-
-fn group_overflow(
-  items: [Item],
-  order: [Size],
-  reach: [Size],
-  cluster_of: [Size],
-  lanes: [Size?],
-) -> List<OverflowGroup> {
-  spec overflow = Overflow { items, order, reach, cluster_of, lanes }
-
-  proved require overflow.is_valid()
-  claim overflow.is_grouped(result, order.size)
-
-  // group_reach is the first turn that no item of the last group overlaps.
-  var groups = List<OverflowGroup>(), group_reach = 0
-  for turn, index in order {
-    invariant overflow.is_grouped(groups, turn)
-    invariant overflow.is_open_until(groups, turn, group_reach)
-
-    prove overflow.turn(index) == turn
-    if lanes[turn] is not none { continue }
-
-    Item { start, end, .. } = items[index]
-    if turn >= group_reach {
-      groups.push(OverflowGroup { start, end, cluster: cluster_of[turn], items: [] })
-    }
-
-    edit group = groups[groups.size - 1]
-    group.end = max(group.end, end)
-    group.items.push(index)
-    group_reach = max(group_reach, reach[turn])
-  }
-
-  groups
 }

@@ -3,8 +3,10 @@
 // The number of items that are running only rises when one starts. So it's enough to count them at
 // each turn, where an item counts from its own turn up to its reach.
 
+import ../spanlanes { Cluster }
 import ./coverage { Coverage }
-import ./sweep { is_reach }
+import ./describing { lists_turns }
+import ./sweep { Item, is_order, is_reach }
 
 // Says whether turn a is considered before turn b.
 pub spec fn outranks(priorities: [Int?], a: Int, b: Int) -> Bool {
@@ -49,6 +51,58 @@ pub spec fn Choice.is_valid(self) -> Bool {
         @priorities[turn] is not none and any at in turn..@reach[turn] { @is_full_for(turn, at) }
       }
     }
+}
+
+pub spec fn is_mixed(items: [Item], cluster: Cluster) -> Bool {
+  cluster.width < cluster.lanes_needed and any a in cluster.items {
+    any b in cluster.items {
+      a < items.size and b < items.size and items[a].priority != items[b].priority
+    }
+  }
+}
+
+pub spec fn ranks_turns(
+  items: [Item],
+  order: [Size],
+  cluster_of: [Size],
+  clusters: [Cluster],
+  priorities: [Int?],
+) -> Bool {
+  require order.size == items.size, is_order(order), cluster_of.size == items.size
+
+  priorities.size == items.size and every turn in 0..items.size {
+    cluster_of[turn] < clusters.size
+      and if is_mixed(items, clusters[cluster_of[turn]]) {
+        priorities[turn] == items[order[turn]].priority
+      } else {
+        priorities[turn] is none
+      }
+  }
+}
+
+// Returns each turn's priority, or none unless its cluster is ranked.
+pub fn ranked_priorities(
+  items: [Item],
+  order: [Size],
+  cluster_of: [Size],
+  clusters: [Cluster],
+) -> List<Int?> {
+  proved require order.size == items.size and is_order(order) and cluster_of.size == items.size
+  proved require lists_turns(order, cluster_of, clusters)
+  claim ranks_turns(items, order, cluster_of, clusters, result)
+
+  ranked = clusters.map(cluster => needs_ranking(items, cluster))
+  List.filled_by(order.size, turn => {
+    if ranked[cluster_of[turn]] { some(items[order[turn]].priority) } else { none }
+  })
+}
+
+fn needs_ranking(items: [Item], cluster: Cluster) -> Bool {
+  proved require every index in cluster.items { index < items.size }
+  claim result == is_mixed(items, cluster)
+
+  cluster.width < cluster.lanes_needed
+    and cluster.items.any(index => items[index].priority != items[cluster.items[0]].priority)
 }
 
 // Returns, for each turn, whether it's left out. A turn has no priority here unless its cluster is

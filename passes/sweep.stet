@@ -1,8 +1,11 @@
 // Puts the items in the order that they're dealt, and works out which ones overlap.
 //
-// This is the only pass that looks at times. The others know an item by its turn, which is its
-// position in that order, and go by each turn's reach: the first later turn that it doesn't
-// overlap. So turn a overlaps a later turn b exactly when b < reach[a].
+// The other passes know an item by its turn, which is its position in that order, and go by each
+// turn's reach: the first later turn that it doesn't overlap. So turn a overlaps a later turn b
+// exactly when b < reach[a].
+//
+// This is the only pass that decides anything by times. Describing and grouping read them too, but
+// only to report when a cluster or a group starts and ends.
 
 // A span from start up to end, in any unit. It doesn't include the end.
 pub data Item {
@@ -57,6 +60,19 @@ pub spec fn is_order(order: [Size]) -> Bool {
   is_permutation(order.map(index => Int(index)), range_list(0, order.size))
     and order.all_distinct(index => index)
     and every turn in 0..order.size { order[turn] < order.size }
+}
+
+// Returns the turn of the item at this index, or -1 if there's no such item.
+pub spec fn turn_in(order: [Size], index: Int) -> Int {
+  opaque
+
+  require is_order(order)
+  claim -1 <= result < order.size and (result == -1 or order[result] == index)
+  claim every turn in 0..order.size {
+    if order[turn] == index { result == turn }
+  }
+
+  order.find_where(each => each == index) else -1
 }
 
 pub data Sweep {

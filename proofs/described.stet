@@ -2,55 +2,6 @@
 
 part of spanlanes
 
-spec fn turn_in(order: [Size], index: Int) -> Int {
-  opaque
-
-  require is_order(order)
-  claim -1 <= result < order.size and (result == -1 or order[result] == index)
-  claim every turn in 0..order.size {
-    if order[turn] == index { result == turn }
-  }
-
-  order.find_where(each => each == index) else -1
-}
-
-// Says whether the clusters list the items of the first cluster_of.size turns, in that order.
-spec fn lists_turns(order: [Size], cluster_of: [Size], clusters: [Cluster]) -> Bool {
-  require is_order(order) and cluster_of.size <= order.size
-
-  (every turn, number in cluster_of {
-    number < clusters.size and clusters[number].items.has(order[turn])
-  })
-    and every number, cluster in clusters {
-      (every index in cluster.items {
-        0 <= turn_in(order, index) < cluster_of.size and cluster_of[turn_in(order, index)] == number
-      })
-        and every b in 0..cluster.items.size {
-          every a in 0..b {
-            turn_in(order, cluster.items[a]) < turn_in(order, cluster.items[b])
-          }
-        }
-    }
-}
-
-spec fn spans_turns(items: [Item], order: [Size], cluster_of: [Size], clusters: [Cluster]) -> Bool {
-  require is_order(order) and cluster_of.size <= order.size and order.size == items.size
-
-  (every turn, number in cluster_of {
-    number < clusters.size
-      and clusters[number].start <= items[order[turn]].start
-      and items[order[turn]].end <= clusters[number].end
-  })
-    and every number, cluster in clusters {
-      (any turn in 0..cluster_of.size {
-        cluster_of[turn] == number and items[order[turn]].start == cluster.start
-      })
-        and any turn in 0..cluster_of.size {
-          cluster_of[turn] == number and items[order[turn]].end == cluster.end
-        }
-    }
-}
-
 proof fn listed_items(
   items: [Item],
   gap: Int,

@@ -214,30 +214,3 @@ proof fn choice_is_kept(
     chosen_turn_is_placed(passes.turns, passes.lanes, choice, turn)
   }
 }
-
-spec fn is_mixed(items: [Item], cluster: Cluster) -> Bool {
-  cluster.width < cluster.lanes_needed and any a in cluster.items {
-    any b in cluster.items {
-      a < items.size and b < items.size and items[a].priority != items[b].priority
-    }
-  }
-}
-
-spec fn ranks_turns(
-  items: [Item],
-  order: [Size],
-  cluster_of: [Size],
-  clusters: [Cluster],
-  priorities: [Int?],
-) -> Bool {
-  require order.size == items.size, is_order(order), cluster_of.size == items.size
-
-  priorities.size == items.size and every turn in 0..items.size {
-    cluster_of[turn] < clusters.size
-      and if is_mixed(items, clusters[cluster_of[turn]]) {
-        priorities[turn] == items[order[turn]].priority
-      } else {
-        priorities[turn] is none
-      }
-  }
-}
