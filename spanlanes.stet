@@ -154,24 +154,24 @@ pub fn arrange(items: [Item], gap: Int = 0, max_lanes: Int? = none) -> Layout fa
     overflow_groups: group_overflow(items, order, reach, clustering.cluster_of, lanes),
   }
 
-  spec passes = Passes { order, turn_of, turns, lanes, stops, floors }
   spec choice = Choice { reach, priorities, limit: lane_limit, left_out }
+  spec passes = Passes { order, turn_of, clustering, choice, turns, lanes, stops, floors }
   prove is_well_formed(items, layout)
-  proof choice_is_kept(items, gap, passes, clustering, choice, layout)
+  proof choice_is_kept(items, gap, passes, layout)
   prove is_assembled(items, gap, passes, layout)
   proof no_collision(items, gap, passes, layout)
   proof full_widening(items, gap, passes, layout)
   proof old_lanes_kept(items, gap, max_lanes, passes, layout)
-  proof linked_clusters(items, gap, passes, clustering, layout)
+  proof linked_clusters(items, gap, passes, layout)
   proof best_lanes_picked(items, gap, max_lanes, passes, layout)
-  proof listed_items(items, gap, max_lanes, passes, clustering, layout)
-  proof spanned_items(items, gap, passes, clustering, layout)
-  proof apart_clusters(items, gap, passes, clustering, layout)
-  proof exact_needs(items, gap, passes, clustering, layout)
-  proof overflow_is_forced(items, gap, max_lanes, passes, clustering, choice, layout)
-  proof every_lane_used(items, gap, max_lanes, passes, clustering, layout)
+  proof listed_items(items, gap, max_lanes, passes, layout)
+  proof spanned_items(items, gap, passes, layout)
+  proof apart_clusters(items, gap, passes, layout)
+  proof exact_needs(items, gap, passes, layout)
+  proof overflow_is_forced(items, gap, max_lanes, passes, layout)
+  proof every_lane_used(items, gap, max_lanes, passes, layout)
   proof lower_priorities_hide_nothing(items, gap, max_lanes, layout)
-  proof grouped_overflow(items, gap, max_lanes, passes, clustering, layout)
+  proof grouped_overflow(items, gap, max_lanes, passes, layout)
   layout
 }
 

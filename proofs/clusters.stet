@@ -3,25 +3,20 @@
 part of spanlanes
 
 // Says that the layout has the clusters that were found for the turns.
-spec fn has_clusters(
-  items: [Item],
-  gap: Int,
-  passes: Passes,
-  clustering: Clustering,
-  layout: Layout,
-) -> Bool {
+spec fn has_clusters(items: [Item], gap: Int, passes: Passes, layout: Layout) -> Bool {
+  Clustering { cluster_of, peaks } = passes.clustering
   is_well_formed(items, layout)
     and is_sweep(items, gap, passes.order, passes.turns.reach)
     and is_inverse(passes.order, passes.turn_of)
-    and clustering.cluster_of.size == items.size
-    and clustering.peaks.size == layout.clusters.size
-    and is_split(passes.turns.reach, clustering.cluster_of, clustering.peaks.size)
-    and are_peaks(passes.turns.reach, clustering.cluster_of, clustering.peaks)
+    and cluster_of.size == items.size
+    and peaks.size == layout.clusters.size
+    and is_split(passes.turns.reach, cluster_of, peaks.size)
+    and are_peaks(passes.turns.reach, cluster_of, peaks)
     and (every index in 0..items.size {
-      layout.cluster_of[index] == clustering.cluster_of[passes.turn_of[index]]
+      layout.cluster_of[index] == cluster_of[passes.turn_of[index]]
     })
     and every number in 0..layout.clusters.size {
-      layout.clusters[number].lanes_needed == clustering.peaks[number]
+      layout.clusters[number].lanes_needed == peaks[number]
     }
 }
 
@@ -61,14 +56,8 @@ proof fn has_link(
   }
 }
 
-proof fn linked_clusters(
-  items: [Item],
-  gap: Int,
-  passes: Passes,
-  clustering: Clustering,
-  layout: Layout,
-) {
-  require has_clusters(items, gap, passes, clustering, layout)
+proof fn linked_clusters(items: [Item], gap: Int, passes: Passes, layout: Layout) {
+  require has_clusters(items, gap, passes, layout)
   claim clusters_are_linked(items, gap, layout)
 
   prove every a in 0..items.size {
@@ -85,8 +74,8 @@ proof fn linked_clusters(
       gap,
       passes.order,
       passes.turns.reach,
-      clustering.cluster_of,
-      clustering.peaks.size,
+      passes.clustering.cluster_of,
+      passes.clustering.peaks.size,
       passes.turn_of[a],
       passes.turn_of[b],
     )
@@ -152,13 +141,15 @@ proof fn peak_covers(
   items: [Item],
   gap: Int,
   passes: Passes,
-  clustering: Clustering,
   layout: Layout,
   turn: Int,
   moment: Int,
 ) {
-  require has_clusters(items, gap, passes, clustering, layout), 0 <= turn < items.size
+  spec clustering = passes.clustering
+
+  require has_clusters(items, gap, passes, layout), 0 <= turn < items.size
   require is_running(items[passes.order[turn]], gap, moment)
+
   claim count_running(items, gap, moment) <= clustering.peaks[clustering.cluster_of[turn]]
 
   (order, reach) = (passes.order, passes.turns.reach)
@@ -181,14 +172,8 @@ spec fn last_started(items: [Item], order: [Size], from: Int, moment: Int) -> In
   }
 }
 
-proof fn exact_needs(
-  items: [Item],
-  gap: Int,
-  passes: Passes,
-  clustering: Clustering,
-  layout: Layout,
-) {
-  require has_clusters(items, gap, passes, clustering, layout)
+proof fn exact_needs(items: [Item], gap: Int, passes: Passes, layout: Layout) {
+  require has_clusters(items, gap, passes, layout)
   claim needs_are_exact(items, gap, layout)
 
   (order, turn_of, reach) = (passes.order, passes.turn_of, passes.turns.reach)
@@ -199,13 +184,13 @@ proof fn exact_needs(
       }
     }
   } by {
-    peak_covers(items, gap, passes, clustering, layout, turn_of[index], moment)
+    peak_covers(items, gap, passes, layout, turn_of[index], moment)
   }
 
   prove every turn in 0..items.size {
     running_at(reach, turn)
       <= count_running(items, gap, items[order[turn]].start)
-      <= clustering.peaks[clustering.cluster_of[turn]]
+      <= passes.clustering.peaks[passes.clustering.cluster_of[turn]]
   } by {
     counts_at_least(items, gap, order, reach, turn, items.size)
     counts_all(items, gap, order, items[order[turn]].start)
@@ -255,14 +240,13 @@ proof fn overflow_is_forced(
   gap: Int,
   max_lanes: Int?,
   passes: Passes,
-  clustering: Clustering,
-  choice: Choice,
   layout: Layout,
 ) {
-  require is_assembled(items, gap, passes, layout),
-    has_clusters(items, gap, passes, clustering, layout)
+  spec choice = passes.choice
+
+  require is_assembled(items, gap, passes, layout), has_clusters(items, gap, passes, layout)
   require widths_are_least(max_lanes, layout), is_dealing_order(items, max_lanes, passes.order)
-  require has_choice(items, passes, choice, layout)
+  require has_choice(items, passes, layout)
   require every cluster in layout.clusters {
     cluster.width == min(cluster.lanes_needed, choice.limit)
   }
@@ -285,6 +269,6 @@ proof fn overflow_is_forced(
       max_lanes == choice.limit and is_outranked(items, gap, max_lanes, layout, index, choice.limit)
     }
   } by {
-    was_outranked(items, gap, max_lanes, passes, choice, layout, passes.turn_of[index])
+    was_outranked(items, gap, max_lanes, passes, layout, passes.turn_of[index])
   }
 }

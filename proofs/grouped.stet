@@ -7,21 +7,19 @@ proof fn grouped_overflow(
   gap: Int,
   max_lanes: Int?,
   passes: Passes,
-  clustering: Clustering,
   layout: Layout,
 ) {
   spec overflow = Overflow {
     items,
     order: passes.order,
     reach: passes.turns.reach,
-    cluster_of: clustering.cluster_of,
+    cluster_of: passes.clustering.cluster_of,
     lanes: passes.lanes,
   }
 
   spec groups = layout.overflow_groups
 
-  require is_assembled(items, gap, passes, layout),
-    has_clusters(items, gap, passes, clustering, layout)
+  require is_assembled(items, gap, passes, layout), has_clusters(items, gap, passes, layout)
   require is_dealing_order(items, max_lanes, passes.order)
   require overflow.is_valid(), overflow.is_grouped(groups, items.size)
 

@@ -6,6 +6,8 @@ part of spanlanes
 spec data Passes {
   order: List<Size>,
   turn_of: List<Size>,
+  clustering: Clustering,
+  choice: Choice,
   turns: Turns,
   lanes: List<Size?>,
   stops: List<Size>,
@@ -22,7 +24,7 @@ spec fn is_inverse(order: [Size], turn_of: [Size]) -> Bool {
 
 // Says that each pass did its job, and that the layout has their answers.
 spec fn is_assembled(items: [Item], gap: Int, passes: Passes, layout: Layout) -> Bool {
-  Passes { order, turn_of, turns, lanes, stops, floors } = passes
+  Passes { order, turn_of, turns, lanes, stops, floors, .. } = passes
   Turns { reach, batch_ends, widths, old_lanes } = turns
   is_well_formed(items, layout)
     and is_sweep(items, gap, order, reach)

@@ -77,14 +77,16 @@ proof fn was_outranked(
   gap: Int,
   max_lanes: Int?,
   passes: Passes,
-  choice: Choice,
   layout: Layout,
   turn: Int,
 ) {
+  spec choice = passes.choice
+
   require is_assembled(items, gap, passes, layout), is_dealing_order(items, max_lanes, passes.order)
   require follows_choice(passes.turns, passes.lanes, choice)
   require has_priorities(items, passes.order, layout, choice.priorities)
   require 0 <= turn < items.size, choice.left_out[turn]
+
   claim is_outranked(items, gap, max_lanes, layout, passes.order[turn], choice.limit)
 
   Passes { order, turns, lanes, .. } = passes
@@ -156,9 +158,10 @@ proof fn lower_priorities_hide_nothing(items: [Item], gap: Int, max_lanes: Int?,
 }
 
 // Says that the layout was made from the turns that were chosen by the priorities of their items.
-spec fn has_choice(items: [Item], passes: Passes, choice: Choice, layout: Layout) -> Bool {
+spec fn has_choice(items: [Item], passes: Passes, layout: Layout) -> Bool {
   require is_well_formed(items, layout), passes.order.size == items.size, is_order(passes.order)
 
+  choice = passes.choice
   follows_choice(passes.turns, passes.lanes, choice)
     and has_priorities(items, passes.order, layout, choice.priorities)
     and choice.reach.size == items.size
@@ -167,17 +170,12 @@ spec fn has_choice(items: [Item], passes: Passes, choice: Choice, layout: Layout
     }
 }
 
-proof fn choice_is_kept(
-  items: [Item],
-  gap: Int,
-  passes: Passes,
-  clustering: Clustering,
-  choice: Choice,
-  layout: Layout,
-) {
+proof fn choice_is_kept(items: [Item], gap: Int, passes: Passes, layout: Layout) {
+  spec choice = passes.choice
+  spec cluster_of = passes.clustering.cluster_of
   spec order = passes.order
 
-  require has_clusters(items, gap, passes, clustering, layout)
+  require has_clusters(items, gap, passes, layout)
   require passes.turns.is_dealt(passes.lanes), choice.is_valid(), choice.reach == passes.turns.reach
   require choice.limit >= 0,
     every cluster in layout.clusters { cluster.width == min(cluster.lanes_needed, choice.limit) }
@@ -185,17 +183,13 @@ proof fn choice_is_kept(
   require every turn in 0..items.size {
     (layout.placements[order[turn]] is none) == (passes.lanes[turn] is none)
       and passes.turns.widths[turn]
-        == if choice.left_out[turn] {
-          0
-        } else {
-          layout.clusters[clustering.cluster_of[turn]].width
-        }
+        == if choice.left_out[turn] { 0 } else { layout.clusters[cluster_of[turn]].width }
   }
 
-  require ranks_turns(items, order, clustering.cluster_of, layout.clusters, choice.priorities)
-  require lists_turns(order, clustering.cluster_of, layout.clusters)
+  require ranks_turns(items, order, cluster_of, layout.clusters, choice.priorities)
+  require lists_turns(order, cluster_of, layout.clusters)
 
-  claim has_choice(items, passes, choice, layout)
+  claim has_choice(items, passes, layout)
 
   prove every index in 0..items.size {
     is_ranked(items, layout, index) == is_mixed(items, layout.clusters[layout.cluster_of[index]])

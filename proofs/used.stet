@@ -65,14 +65,12 @@ proof fn busiest_turn_uses_lanes(
   items: [Item],
   gap: Int,
   passes: Passes,
-  clustering: Clustering,
   layout: Layout,
   turn: Int,
 ) {
-  spec number = clustering.cluster_of[turn]
+  spec number = passes.clustering.cluster_of[turn]
 
-  require is_assembled(items, gap, passes, layout),
-    has_clusters(items, gap, passes, clustering, layout)
+  require is_assembled(items, gap, passes, layout), has_clusters(items, gap, passes, layout)
   require 0 <= turn < items.size,
     layout.clusters[number].width <= running_at(passes.turns.reach, turn)
   require every index in 0..items.size {
@@ -81,7 +79,7 @@ proof fn busiest_turn_uses_lanes(
 
   claim every lane in 0..layout.clusters[number].width { uses_lane(items, layout, number, lane) }
 
-  Passes { order, turns, lanes, .. } = passes
+  Passes { order, clustering, turns, lanes, .. } = passes
   prove every other in 0..items.size {
     if clustering.cluster_of[other] == number {
       layout.cluster_of[order[other]] == number
@@ -110,21 +108,13 @@ proof fn left_out_item_uses_lanes(
   }
 }
 
-proof fn every_lane_used(
-  items: [Item],
-  gap: Int,
-  max_lanes: Int?,
-  passes: Passes,
-  clustering: Clustering,
-  layout: Layout,
-) {
-  require is_assembled(items, gap, passes, layout),
-    has_clusters(items, gap, passes, clustering, layout)
+proof fn every_lane_used(items: [Item], gap: Int, max_lanes: Int?, passes: Passes, layout: Layout) {
+  require is_assembled(items, gap, passes, layout), has_clusters(items, gap, passes, layout)
   require clusters_are_linked(items, gap, layout), widths_are_least(max_lanes, layout)
   require overflows_only_when_full(items, gap, max_lanes, layout)
   claim uses_every_lane(items, layout)
 
-  Clustering { cluster_of, peaks } = clustering
+  Clustering { cluster_of, peaks } = passes.clustering
   prove every turn in 0..items.size {
     if running_at(passes.turns.reach, turn) == peaks[cluster_of[turn]] {
       every lane in 0..layout.clusters[cluster_of[turn]].width {
@@ -139,7 +129,7 @@ proof fn every_lane_used(
     }) is some(index) {
       left_out_item_uses_lanes(items, gap, max_lanes, layout, index)
     } else {
-      busiest_turn_uses_lanes(items, gap, passes, clustering, layout, turn)
+      busiest_turn_uses_lanes(items, gap, passes, layout, turn)
     }
   }
 
