@@ -8,6 +8,7 @@ part proofs/choices
 part proofs/clusters
 part proofs/counting
 part proofs/described
+part proofs/every_rule
 part proofs/grouped
 part proofs/layout
 part proofs/ranked
@@ -86,29 +87,11 @@ pub fn arrange(items: [Item], gap: Int = 0, max_lanes: Int? = none) -> Layout fa
   claim terminates
   claim never panics except ["deep recursion"]
   claim if succeeds { is_well_formed(items, result) }
-  claim if succeeds { lists_unplaced(result.placements, result.overflow) }
-  claim if succeeds { has_no_collision(items, gap, result) }
-  claim if succeeds { widens_fully(items, gap, result) }
-  claim if succeeds { widens_fully_below(items, gap, result) }
-  claim if succeeds { keeps_old_lanes(items, gap, max_lanes, result) }
-  claim if succeeds { picks_best_lanes(items, gap, max_lanes, result) }
-  claim if succeeds { clusters_are_linked(items, gap, result) }
-  claim if succeeds { clusters_list_items(items, max_lanes, result) }
-  claim if succeeds { clusters_span_items(items, result) }
-  claim if succeeds { clusters_are_apart(gap, result.clusters) }
-  claim if succeeds {
-    needs_are_exact(items, gap, result) and widths_are_least(max_lanes, result)
-  }
-
-  claim if succeeds { uses_every_lane(items, result) }
-  claim if succeeds { overflows_only_when_full(items, gap, max_lanes, result) }
-  claim if succeeds { never_yields_to_lower(items, gap, max_lanes, result) }
-  claim if succeeds { groups_list_overflow(items, max_lanes, result) }
-  claim if succeeds { groups_are_linked(items, gap, result.overflow_groups) }
-  claim if succeeds { groups_are_apart(gap, result.overflow_groups) }
-  claim if succeeds {
-    every group in result.overflow_groups { spans_items(items, group) }
-  }
+  claim if succeeds { follows_lane_rules(items, gap, max_lanes, result) }
+  claim if succeeds { follows_widening_rules(items, gap, result) }
+  claim if succeeds { follows_cluster_rules(items, gap, max_lanes, result) }
+  claim if succeeds { follows_overflow_rules(items, gap, max_lanes, result) }
+  claim if succeeds { follows_group_rules(items, gap, max_lanes, result) }
 
   if gap < 0 { fail :negative_gap }
   if max_lanes is some(limit) and limit < 0 { fail :negative_max_lanes }
@@ -156,22 +139,7 @@ pub fn arrange(items: [Item], gap: Int = 0, max_lanes: Int? = none) -> Layout fa
 
   spec choice = Choice { reach, priorities, limit: lane_limit, left_out }
   spec passes = Passes { order, turn_of, clustering, choice, turns, lanes, stops, floors }
-  prove is_well_formed(items, layout)
-  proof choice_is_kept(items, gap, passes, layout)
-  prove is_assembled(items, gap, passes, layout)
-  proof no_collision(items, gap, passes, layout)
-  proof full_widening(items, gap, passes, layout)
-  proof old_lanes_kept(items, gap, max_lanes, passes, layout)
-  proof linked_clusters(items, gap, passes, layout)
-  proof best_lanes_picked(items, gap, max_lanes, passes, layout)
-  proof listed_items(items, gap, max_lanes, passes, layout)
-  proof spanned_items(items, gap, passes, layout)
-  proof apart_clusters(items, gap, passes, layout)
-  proof exact_needs(items, gap, passes, layout)
-  proof overflow_is_forced(items, gap, max_lanes, passes, layout)
-  proof every_lane_used(items, gap, max_lanes, passes, layout)
-  proof lower_priorities_hide_nothing(items, gap, max_lanes, layout)
-  proof grouped_overflow(items, gap, max_lanes, passes, layout)
+  proof every_rule_holds(items, gap, max_lanes, passes, layout)
   layout
 }
 

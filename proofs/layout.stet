@@ -22,8 +22,8 @@ spec fn is_inverse(order: [Size], turn_of: [Size]) -> Bool {
     }
 }
 
-// Says that each pass did its job, and that the layout has their answers.
-spec fn is_assembled(items: [Item], gap: Int, passes: Passes, layout: Layout) -> Bool {
+// Says that the turns were dealt and widened, and that the layout's placements are theirs.
+spec fn has_placements(items: [Item], gap: Int, passes: Passes, layout: Layout) -> Bool {
   Passes { order, turn_of, turns, lanes, stops, floors, .. } = passes
   Turns { reach, batch_ends, widths, old_lanes } = turns
   is_well_formed(items, layout)
@@ -38,10 +38,6 @@ spec fn is_assembled(items: [Item], gap: Int, passes: Passes, layout: Layout) ->
       is_stop(reach, lanes, turn, 0, items.size, widths[turn], stops[turn])
     })
     and (every turn in 0..items.size { is_floor(reach, lanes, stops, turn, floors[turn]) })
-    and (every index in 0..items.size {
-      widths[turn_of[index]]
-        == if is_left_out(items, layout, index) { 0 } else { width_in(layout, index) }
-    })
     and (every index in 0..items.size {
       if items[index].old_lane is some(lane) and 0 <= lane < widths[turn_of[index]] {
         old_lanes[turn_of[index]] is some(its) and its == lane
@@ -58,6 +54,14 @@ spec fn is_assembled(items: [Item], gap: Int, passes: Passes, layout: Layout) ->
         lanes[turn_of[index]] is none
       }
     }
+}
+
+// Says that too, and that each item could choose from its cluster's lanes unless it's left out.
+spec fn is_assembled(items: [Item], gap: Int, passes: Passes, layout: Layout) -> Bool {
+  has_placements(items, gap, passes, layout) and every index in 0..items.size {
+    passes.turns.widths[passes.turn_of[index]]
+      == if is_left_out(items, layout, index) { 0 } else { width_in(layout, index) }
+  }
 }
 
 proof fn no_collision(items: [Item], gap: Int, passes: Passes, layout: Layout) {
