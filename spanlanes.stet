@@ -16,14 +16,15 @@ part proofs/stable
 part proofs/still_shown
 part proofs/used
 
+import ./passes/assembly { Passes, assemble }
 import ./passes/clustering { Clustering, are_peaks, is_numbered, is_split, running_at }
-import ./passes/dealing { Turns, deal }
+import ./passes/dealing { Turns, deal, old_lanes_by_turn, widths_by_turn }
 import ./passes/describing { describe_clusters, lists_turns, spans_turns }
 import ./passes/grouping { Overflow, group_overflow }
 import ./passes/ranking { Choice, find_left_out, is_mixed, ranked_priorities, ranks_turns }
 import ./passes/sweep {
-  Sweep, ends_batches, goes_before, had_lane_below, is_dealing_order, is_order, is_reach,
-  is_running, is_sweep, old_lane_within,
+  Sweep, ends_batches, goes_before, had_lane_below, is_dealing_order, is_inverse, is_order,
+  is_running, is_sweep, turns_by_item,
 }
 import ./passes/widening { find_floors, find_stops, is_floor, is_stop }
 
@@ -93,72 +94,51 @@ pub fn arrange(items: [Item], gap: Int = 0, max_lanes: Int? = none) -> Layout fa
   claim if succeeds { follows_overflow_rules(items, gap, max_lanes, result) }
   claim if succeeds { follows_group_rules(items, gap, max_lanes, result) }
 
+  refuse_bad_input(items, gap, max_lanes)
+
+  // No layout needs more lanes than it has items.
+  limit = Size(min(max_lanes else items.size, items.size))
+  Sweep { order, reach, batch_ends } = Sweep(items, gap, max_lanes)
+  clustering = Clustering(reach)
+  clusters = describe_clusters(items, order, clustering, limit)
+
+  priorities = ranked_priorities(items, order, clustering.cluster_of, clusters)
+  left_out = find_left_out(reach, priorities, limit)
+
+  widths = widths_by_turn(clustering.cluster_of, clusters, left_out)
+  old_lanes = old_lanes_by_turn(items, order, widths)
+  turns = Turns { reach, batch_ends, widths, old_lanes }
+  lanes = deal(turns)
+
+  stops = find_stops(reach, widths, lanes)
+  floors = find_floors(reach, widths, lanes, stops)
+  groups = group_overflow(items, order, reach, clustering.cluster_of, lanes)
+
+  passes = Passes {
+    order,
+    turn_of: turns_by_item(order),
+    clustering,
+    clusters,
+    choice: Choice { reach, priorities, limit, left_out },
+    turns,
+    lanes,
+    stops,
+    floors,
+    groups,
+  }
+
+  spec assembled = passes
+  layout = assemble(passes)
+  proof every_rule_holds(items, gap, max_lanes, assembled, layout)
+  layout
+}
+
+fn refuse_bad_input(items: [Item], gap: Int, max_lanes: Int?) fails Problem {
+  claim if succeeds and max_lanes is some(limit) { limit >= 0 }
+
   if gap < 0 { fail :negative_gap }
   if max_lanes is some(limit) and limit < 0 { fail :negative_max_lanes }
   if items.find_where(item => item.end < item.start) is some(index) {
     fail :ends_before_start(index)
   }
-
-  // No layout needs more lanes than it has items.
-  lane_limit = Size(min(max_lanes else items.size, items.size))
-  Sweep { order, reach, batch_ends } = Sweep(items, gap, max_lanes)
-  clustering = Clustering(reach)
-  clusters = describe_clusters(items, order, clustering, lane_limit)
-  priorities = ranked_priorities(items, order, clustering.cluster_of, clusters)
-  left_out = find_left_out(reach, priorities, lane_limit)
-
-  // With no lanes to choose from, a turn that's left out overflows, and has no old lane to save.
-  widths = List.filled_by(order.size, turn => {
-    if left_out[turn] { Size(0) } else { clusters[clustering.cluster_of[turn]].width }
-  })
-
-  old_lanes = List.filled_by(order.size, turn => old_lane_within(items[order[turn]], widths[turn]))
-  turns = Turns { reach, batch_ends, widths, old_lanes }
-  lanes = deal(turns)
-  stops = find_stops(reach, widths, lanes)
-  floors = find_floors(reach, widths, lanes, stops)
-
-  turn_of = turns_by_item(order)
-  placements = turn_of.map(turn => {
-    lane = try lanes[turn]
-    some(Placement {
-      lane,
-      room: stops[turn] - lane - 1,
-      width: widths[turn],
-      room_below: lane - floors[turn],
-    })
-  })
-
-  layout = Layout {
-    placements,
-    overflow: unplaced(placements),
-    clusters,
-    cluster_of: turn_of.map(turn => clustering.cluster_of[turn]),
-    overflow_groups: group_overflow(items, order, reach, clustering.cluster_of, lanes),
-  }
-
-  spec choice = Choice { reach, priorities, limit: lane_limit, left_out }
-  spec passes = Passes { order, turn_of, clustering, choice, turns, lanes, stops, floors }
-  proof every_rule_holds(items, gap, max_lanes, passes, layout)
-  layout
-}
-
-fn unplaced(placements: [Placement?]) -> List<Size> {
-  claim lists_unplaced(placements, result)
-
-  var indexes = List<Size>()
-  for index, placement in placements {
-    if placement is none { indexes.push(index) }
-  }
-
-  indexes
-}
-
-fn turns_by_item(order: [Size]) -> List<Size> {
-  proved require is_order(order)
-  claim is_inverse(order, result)
-
-  var turn_of = List.filled(order.size, Size(0))
-  for turn, index in order { turn_of[index] = turn }
-  turn_of
 }

@@ -2,8 +2,9 @@
 
 part dealing_rules
 
+import ../spanlanes { Cluster }
 import ./max_tree { MaxTree }
-import ./sweep { is_batched, is_reach }
+import ./sweep { Item, is_batched, is_reach }
 
 // The value in Board.free_until of a lane that's taken. It's less than any turn.
 const taken = -1
@@ -26,6 +27,27 @@ type Board {
   // For each free lane, the soonest of those turns, or turn_count if there are none.
   free_until: MaxTree,
   holds: Heap<Hold>,  // One for each lane that's taken.
+}
+
+// Returns how many lanes each turn can choose from. One that's left out has none, so it overflows,
+// and has no old lane to save.
+pub inline fn widths_by_turn(
+  cluster_of: [Size],
+  clusters: [Cluster],
+  left_out: [Bool],
+) -> List<Size> {
+  List.filled_by(cluster_of.size, turn => {
+    if left_out[turn] { Size(0) } else { clusters[cluster_of[turn]].width }
+  })
+}
+
+// Returns each turn's old lane, if that's one that it can choose from.
+pub inline fn old_lanes_by_turn(items: [Item], order: [Size], widths: [Size]) -> List<Size?> {
+  List.filled_by(order.size, turn => old_lane_within(items[order[turn]], widths[turn]))
+}
+
+fn old_lane_within(item: Item, width: Size) -> Size? {
+  if item.old_lane is some(lane) and 0 <= lane < width { lane } else { none }
 }
 
 // Returns each turn's lane, which is below its width, or none if all of those lanes were taken.

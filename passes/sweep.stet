@@ -15,11 +15,6 @@ pub data Item {
   priority: Int = 0,      // Under a lane limit, higher priorities are shown first.
 }
 
-// Returns the item's old lane, if that's one of the first `width` lanes.
-pub fn old_lane_within(item: Item, width: Size) -> Size? {
-  if item.old_lane is some(lane) and 0 <= lane < width { lane } else { none }
-}
-
 // Says whether the item, with the gap after it, takes up this moment.
 pub spec fn is_running(item: Item, gap: Int, moment: Int) -> Bool {
   moment == item.start or item.start <= moment < item.end + gap
@@ -73,6 +68,14 @@ pub spec fn turn_in(order: [Size], index: Int) -> Int {
   }
 
   order.find_where(each => each == index) else -1
+}
+
+pub spec fn is_inverse(order: [Size], turn_of: [Size]) -> Bool {
+  turn_of.size == order.size
+    and (every turn in 0..order.size { order[turn] < order.size and turn_of[order[turn]] == turn })
+    and every index in 0..order.size {
+      turn_of[index] < order.size and order[turn_of[index]] == index
+    }
 }
 
 pub data Sweep {
@@ -138,6 +141,16 @@ pub fn Sweep.new(items: [Item], gap: Int, max_lanes: Int?) -> Sweep {
   batch_ends = starts.map(own => Size(starts.partition_point(start => start <= own)))
   proof batches_overlap_whole(items, gap, order, reach, batch_ends)
   Sweep { order, reach, batch_ends }
+}
+
+// Returns each item's turn.
+pub fn turns_by_item(order: [Size]) -> List<Size> {
+  proved require is_order(order)
+  claim is_inverse(order, result)
+
+  var turn_of = List.filled(order.size, Size(0))
+  for turn, index in order { turn_of[index] = turn }
+  turn_of
 }
 
 proof fn batches_overlap_whole(

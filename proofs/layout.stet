@@ -2,26 +2,6 @@
 
 part of spanlanes
 
-// What arrange works out on its way to a layout.
-spec data Passes {
-  order: List<Size>,
-  turn_of: List<Size>,
-  clustering: Clustering,
-  choice: Choice,
-  turns: Turns,
-  lanes: List<Size?>,
-  stops: List<Size>,
-  floors: List<Size>,
-}
-
-spec fn is_inverse(order: [Size], turn_of: [Size]) -> Bool {
-  turn_of.size == order.size
-    and (every turn in 0..order.size { order[turn] < order.size and turn_of[order[turn]] == turn })
-    and every index in 0..order.size {
-      turn_of[index] < order.size and order[turn_of[index]] == index
-    }
-}
-
 // Says that the turns were dealt and widened, and that the layout's placements are theirs.
 spec fn has_placements(items: [Item], gap: Int, passes: Passes, layout: Layout) -> Bool {
   Passes { order, turn_of, turns, lanes, stops, floors, .. } = passes
