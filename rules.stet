@@ -385,7 +385,7 @@ pub spec fn is_held_against(
 }
 
 // Says whether, at some moment along the item, the shown items that rank before it fill the limit.
-pub spec fn is_outranked(
+pub spec fn is_crowded_out(
   items: [Item],
   gap: Int,
   max_lanes: Int?,
@@ -402,8 +402,23 @@ pub spec fn is_outranked(
   }
 }
 
+// The earlier name of is_crowded_out, which importers' claims may use. Elsewhere, to outrank an
+// item is to have a strictly higher priority.
+pub spec fn is_outranked(
+  items: [Item],
+  gap: Int,
+  max_lanes: Int?,
+  layout: Layout,
+  index: Int,
+  limit: Int,
+) -> Bool {
+  require 0 <= index < items.size
+
+  is_crowded_out(items, gap, max_lanes, layout, index, limit)
+}
+
 // An item overflows only if its cluster needs more lanes than the limit. If that cluster is ranked,
-// the item is outranked, and otherwise it finds each lane taken when it starts.
+// the item is crowded out, and otherwise it finds each lane taken when it starts.
 pub spec fn overflows_only_when_full(
   items: [Item],
   gap: Int,
@@ -418,7 +433,7 @@ pub spec fn overflows_only_when_full(
         and layout.clusters[layout.cluster_of[index]].width
           < layout.clusters[layout.cluster_of[index]].lanes_needed
         and if is_ranked(items, layout, index) {
-          is_outranked(items, gap, max_lanes, layout, index, limit)
+          is_crowded_out(items, gap, max_lanes, layout, index, limit)
         } else {
           every lane in 0..limit { finds_taken(items, gap, max_lanes, layout, index, lane) }
         }

@@ -21,7 +21,7 @@ import ./passes/clustering { Clustering, are_peaks, is_numbered, is_split, runni
 import ./passes/dealing { Turns, deal, old_lanes_by_turn, widths_by_turn }
 import ./passes/describing { describe_clusters, lists_turns, spans_turns }
 import ./passes/grouping { Overflow, group_overflow }
-import ./passes/ranking { Choice, find_left_out, is_mixed, ranked_priorities, ranks_turns }
+import ./passes/ranking { Choice, find_left_out, has_priorities, ranked_priorities }
 import ./passes/sweep {
   Sweep, ends_batches, goes_before, had_lane_below, is_dealing_order, is_inverse, is_order,
   is_running, is_sweep, turns_by_item,
@@ -129,6 +129,7 @@ pub fn arrange(items: [Item], gap: Int = 0, max_lanes: Int? = none) -> Layout fa
 
   spec assembled = passes
   layout = assemble(passes)
+  prove is_well_formed(items, layout)  // Stating this first saves a long search.
   proof every_rule_holds(items, gap, max_lanes, assembled, layout)
   layout
 }

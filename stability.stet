@@ -61,7 +61,8 @@ pub spec fn has_clear_lane(
   }
 }
 
-// Says whether there's a limit, and the new item has a higher priority than one in its cluster.
+// Says whether there's a limit, and the new item outranks one in its cluster: it has a strictly
+// higher priority. Unlike ranks_before, that never breaks a tie.
 pub spec fn outranks_another(next: [Item], max_lanes: Int?, after: Layout, new: Int) -> Bool {
   require is_well_formed(next, after) and 0 <= new < next.size
 

@@ -3,13 +3,14 @@
 // The number of items that are running only rises when one starts. So it's enough to count them at
 // each turn, where an item counts from its own turn up to its reach.
 
-import ../spanlanes { Cluster }
+import ../spanlanes { Cluster, Layout, is_ranked, is_well_formed }
 import ./coverage { Coverage }
 import ./describing { lists_turns }
 import ./sweep { Item, is_order, is_reach }
 
-// Says whether turn a is considered before turn b.
-pub spec fn outranks(priorities: [Int?], a: Int, b: Int) -> Bool {
+// Says whether turn a is considered before turn b: it has a higher priority, or has the same and is
+// the earlier turn.
+pub spec fn turn_ranks_before(priorities: [Int?], a: Int, b: Int) -> Bool {
   require 0 <= a < priorities.size and 0 <= b < priorities.size
 
   priorities[a] is some(first)
@@ -32,12 +33,12 @@ pub spec fn Choice.load(self, at: Int) -> Int {
   range_list(0, @reach.size).count(turn => @covers(turn, at))
 }
 
-// Says whether the limit is filled at the turn `at`, all by turns that outrank this one.
+// Says whether the limit is filled at the turn `at`, all by turns that rank before this one.
 pub spec fn Choice.is_full_for(self, turn: Int, at: Int) -> Bool {
   require 0 <= turn < @priorities.size
 
   @load(at) == @limit and every other in 0..@priorities.size {
-    if @covers(other, at) { outranks(@priorities, other, turn) }
+    if @covers(other, at) { turn_ranks_before(@priorities, other, turn) }
   }
 }
 
@@ -53,31 +54,35 @@ pub spec fn Choice.is_valid(self) -> Bool {
     }
 }
 
-pub spec fn is_mixed(items: [Item], cluster: Cluster) -> Bool {
-  cluster.width < cluster.lanes_needed and any a in cluster.items {
-    any b in cluster.items {
-      a < items.size and b < items.size and items[a].priority != items[b].priority
+// Says whether just the turns of ranked clusters have priorities, which are those of their items.
+pub spec fn has_priorities(
+  items: [Item],
+  order: [Size],
+  layout: Layout,
+  priorities: [Int?],
+) -> Bool {
+  require is_well_formed(items, layout), order.size == items.size, is_order(order)
+
+  priorities.size == items.size and every turn in 0..items.size {
+    if is_ranked(items, layout, order[turn]) {
+      priorities[turn] == items[order[turn]].priority
+    } else {
+      priorities[turn] is none
     }
   }
 }
 
-pub spec fn ranks_turns(
-  items: [Item],
+// Says whether the layout has these clusters, and puts each turn's item in that turn's cluster.
+spec fn shares_clusters(
+  layout: Layout,
   order: [Size],
   cluster_of: [Size],
   clusters: [Cluster],
-  priorities: [Int?],
 ) -> Bool {
-  require order.size == items.size, is_order(order), cluster_of.size == items.size
+  require layout.cluster_of.size == order.size, cluster_of.size == order.size, is_order(order)
 
-  priorities.size == items.size and every turn in 0..items.size {
-    cluster_of[turn] < clusters.size
-      and if is_mixed(items, clusters[cluster_of[turn]]) {
-        priorities[turn] == items[order[turn]].priority
-      } else {
-        priorities[turn] is none
-      }
-  }
+  layout.clusters == clusters
+    and every turn in 0..order.size { layout.cluster_of[order[turn]] == cluster_of[turn] }
 }
 
 // Returns each turn's priority, or none unless its cluster is ranked.
@@ -89,7 +94,14 @@ pub fn ranked_priorities(
 ) -> List<Int?> {
   proved require order.size == items.size and is_order(order) and cluster_of.size == items.size
   proved require lists_turns(order, cluster_of, clusters)
-  claim ranks_turns(items, order, cluster_of, clusters, result)
+  claim result.size == items.size
+
+  // The rules say which clusters are ranked in terms of a layout, which isn't made until later.
+  claim every layout: Layout {
+    if is_well_formed(items, layout) and shares_clusters(layout, order, cluster_of, clusters) {
+      has_priorities(items, order, layout, result)
+    }
+  }
 
   ranked = clusters.map(cluster => needs_ranking(items, cluster))
   List.filled_by(order.size, turn => {
@@ -99,14 +111,13 @@ pub fn ranked_priorities(
 
 fn needs_ranking(items: [Item], cluster: Cluster) -> Bool {
   proved require every index in cluster.items { index < items.size }
-  claim result == is_mixed(items, cluster)
 
   cluster.width < cluster.lanes_needed
     and cluster.items.any(index => items[index].priority != items[cluster.items[0]].priority)
 }
 
-// Returns, for each turn, whether it's left out. A turn has no priority here unless its cluster is
-// ranked, and then it takes no part.
+// Returns, for each turn, whether it's left out. Only the turns of ranked clusters have priorities
+// here. The others take no part, and are never left out.
 pub fn find_left_out(reach: [Size], priorities: [Int?], limit: Size) -> List<Bool> {
   proved require is_reach(reach) and priorities.size == reach.size
   claim Choice { reach, priorities, limit, left_out: result }.is_valid()
@@ -131,9 +142,11 @@ pub fn find_left_out(reach: [Size], priorities: [Int?], limit: Size) -> List<Boo
       }
     }
 
-    // All that are shown so far outrank this turn, so it never gives way to a lower one.
+    // All that are shown so far rank before this turn, so it never gives way to a lower one.
     prove every other in 0..reach.size {
-      if priorities[other] is not none and not left_out[other] { outranks(priorities, other, turn) }
+      if priorities[other] is not none and not left_out[other] {
+        turn_ranks_before(priorities, other, turn)
+      }
     }
 
     if shown.reaches(turn, reach[turn], limit) { continue }
@@ -150,7 +163,7 @@ fn highest_first(priorities: [Int?]) -> List<Size> {
   claim every turn in result { turn < priorities.size and priorities[turn] is not none }
   claim every turn in 0..priorities.size { priorities[turn] is none or result.has(turn) }
   claim every b in 0..result.size {
-    every a in 0..b { outranks(priorities, result[a], result[b]) }
+    every a in 0..b { turn_ranks_before(priorities, result[a], result[b]) }
   }
 
   var ranked = List<(Int, Size)>()

@@ -266,9 +266,10 @@ proof fn overflow_is_forced(
 
   prove every index in 0..items.size {
     if is_left_out(items, layout, index) {
-      max_lanes == choice.limit and is_outranked(items, gap, max_lanes, layout, index, choice.limit)
+      max_lanes == choice.limit
+        and is_crowded_out(items, gap, max_lanes, layout, index, choice.limit)
     }
   } by {
-    was_outranked(items, gap, max_lanes, passes, layout, passes.turn_of[index])
+    left_out_was_crowded_out(items, gap, max_lanes, passes, layout, passes.turn_of[index])
   }
 }

@@ -26,7 +26,7 @@ proof fn every_rule_holds(
   }
 
   // Ranking.
-  require ranks_turns(items, order, cluster_of, layout.clusters, choice.priorities)
+  require has_priorities(items, order, layout, choice.priorities)
   require choice.is_valid(), choice.reach == turns.reach, choice.limit >= 0
 
   // Dealing, widening and assembly.

@@ -59,20 +59,7 @@ proof fn full_turn_fills_lanes(turns: Turns, lanes: [Size?], choice: Choice, at:
   )
 }
 
-// Says whether just the turns of ranked clusters have priorities, which are those of their items.
-spec fn has_priorities(items: [Item], order: [Size], layout: Layout, priorities: [Int?]) -> Bool {
-  require is_well_formed(items, layout), order.size == items.size, is_order(order)
-
-  priorities.size == items.size and every turn in 0..items.size {
-    if is_ranked(items, layout, order[turn]) {
-      priorities[turn] == items[order[turn]].priority
-    } else {
-      priorities[turn] is none
-    }
-  }
-}
-
-proof fn was_outranked(
+proof fn left_out_was_crowded_out(
   items: [Item],
   gap: Int,
   max_lanes: Int?,
@@ -87,7 +74,7 @@ proof fn was_outranked(
   require has_priorities(items, passes.order, layout, choice.priorities)
   require 0 <= turn < items.size, choice.left_out[turn]
 
-  claim is_outranked(items, gap, max_lanes, layout, passes.order[turn], choice.limit)
+  claim is_crowded_out(items, gap, max_lanes, layout, passes.order[turn], choice.limit)
 
   Passes { order, turns, lanes, .. } = passes
   prove every at in turn..choice.reach[turn] {
@@ -186,19 +173,9 @@ proof fn choice_is_kept(items: [Item], gap: Int, passes: Passes, layout: Layout)
         == if choice.left_out[turn] { 0 } else { layout.clusters[cluster_of[turn]].width }
   }
 
-  require ranks_turns(items, order, cluster_of, layout.clusters, choice.priorities)
-  require lists_turns(order, cluster_of, layout.clusters)
+  require has_priorities(items, order, layout, choice.priorities)
 
   claim has_choice(items, passes, layout)
-
-  prove every index in 0..items.size {
-    is_ranked(items, layout, index) == is_mixed(items, layout.clusters[layout.cluster_of[index]])
-  } by {
-    cluster = layout.clusters[layout.cluster_of[index]]
-    prove every other in 0..items.size {
-      cluster.items.has(other) == (layout.cluster_of[other] == layout.cluster_of[index])
-    }
-  }
 
   // The lanes were dealt after the choice, so each turn that it chose is placed.
   prove follows_choice(passes.turns, passes.lanes, choice)
