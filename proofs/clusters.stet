@@ -197,42 +197,20 @@ proof fn exact_needs(items: [Item], gap: Int, passes: Passes, layout: Layout) {
   }
 }
 
-// Each lane that's held at `last` has its own turn running in it, and an unplaced turn is one more.
-proof fn held_lanes_are_running(
-  reach: [Size],
-  lanes: [Size?],
-  unplaced: Int,
-  last: Int,
-  width: Int,
-  turns: Int,
-) {
-  require 0 <= turns <= reach.size, lanes.size == reach.size, width >= 0
-  require 0 <= unplaced < reach.size, lanes[unplaced] is none, last < reach[unplaced]
-  decreases turns
-  claim range_list(0, width).count(lane => is_held_among(reach, lanes, turns, last, lane))
-      + Int(unplaced < turns)
-    <= reach[..turns].count(until => until > last)
-
-  if turns > 0 {
-    held_lanes_are_running(reach, lanes, unplaced, last, width, turns - 1)
-  }
-}
-
-spec fn is_held_among(reach: [Size], lanes: [Size?], turns: Int, last: Int, lane: Int) -> Bool {
-  require turns <= lanes.size <= reach.size
-
-  any turn in 0..turns {
-    lanes[turn] is some(its) and its == lane and last < reach[turn]
-  }
-}
-
 // If a turn overflowed, more than its width are running by the end of its batch.
 proof fn full_means_busier(turns: Turns, lanes: [Size?], turn: Int) {
   require turns.is_dealt(lanes), 0 <= turn < lanes.size, lanes[turn] is none
   claim turns.widths[turn] < running_at(turns.reach, turns.batch_ends[turn] - 1)
 
-  (end, width) = (turns.batch_ends[turn], turns.widths[turn])
-  held_lanes_are_running(turns.reach, lanes, turn, end - 1, width, end)
+  end = turns.batch_ends[turn]
+  counts_by_turn(turns.reach, end - 1, end)
+  one_more_than_lanes(
+    end,
+    other => reaches_past(turns.reach, other, end - 1),
+    other => lane_at(lanes, other),
+    turn,
+    turns.widths[turn],
+  )
 }
 
 proof fn overflow_is_forced(

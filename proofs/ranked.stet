@@ -28,13 +28,13 @@ proof fn chosen_turn_is_placed(turns: Turns, lanes: [Size?], choice: Choice, tur
   claim if choice.priorities[turn] is not none { (lanes[turn] is none) == choice.left_out[turn] }
 
   if choice.priorities[turn] is not none and not choice.left_out[turn] and lanes[turn] is none {
-    (last, limit) = (turns.batch_ends[turn] - 1, choice.limit)
-
-    each_lane_needs_one(
+    last = turns.batch_ends[turn] - 1
+    one_more_than_lanes(
       lanes.size,
       other => choice.covers(other, last),
-      other => if other == turn { limit } else { lane_at(lanes, other) },
-      limit + 1,
+      other => lane_at(lanes, other),
+      turn,
+      choice.limit,
     )
   }
 }

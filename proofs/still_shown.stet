@@ -14,38 +14,6 @@ spec fn Redraw.is_shown_alike(self, index: Int) -> Bool {
   (lane_in(@after, index) is none) == (lane_in(@before, index) is none)
 }
 
-// If other items fill every lane at a moment, there's no way to deal them and this one as well.
-proof fn one_too_many(
-  size: Int,
-  runs: fn(Int) -> Bool,
-  filling: fn(Int) -> Int,
-  dealt: fn(Int) -> Int,
-  index: Int,
-  limit: Int,
-) {
-  require 0 <= index < size, limit >= 0, runs(index)
-  require every b in 0..size {
-    if runs(b) {
-      0 <= dealt(b) < limit and every a in 0..b { not runs(a) or dealt(a) != dealt(b) }
-    }
-  }
-
-  claim any lane in 0..limit {
-    every other in 0..size { other == index or not runs(other) or filling(other) != lane }
-  }
-
-  each_needs_a_lane(size, runs, dealt, limit)
-  if range_list(0, limit)
-      .all(lane => holds_lane(size, other => other != index and runs(other), filling, lane)) {
-    each_lane_needs_one(
-      size,
-      runs,
-      other => if other == index { limit } else { filling(other) },
-      limit + 1,
-    )
-  }
-}
-
 spec fn lane_or(layout: Layout, index: Int, otherwise: Int) -> Int {
   lane_in(layout, index) else otherwise
 }

@@ -2,20 +2,6 @@
 
 part of spanlanes
 
-spec fn running_turns(reach: [Size], turn: Int, turns: Int) -> [Int] {
-  require 0 <= turns <= reach.size
-  decreases turns
-  claim result.size == reach[..turns].count(until => until > turn)
-  claim every each in result { 0 <= each < turns and turn < reach[each] }
-  claim every b in 0..result.size {
-    every a in 0..b { result[a] < result[b] }
-  }
-
-  if turns == 0 { return [] }
-  before = running_turns(reach, turn, turns - 1)
-  if turn < reach[turns - 1] { before + [turns - 1] } else { before }
-}
-
 spec fn lane_at(lanes: [Size?], turn: Int) -> Int {
   if 0 <= turn < lanes.size and lanes[turn] is some(lane) { lane } else { -1 }
 }
@@ -46,10 +32,19 @@ proof fn busy_turn_fills_lanes(
     }
   }
 
-  running = running_turns(reach, turn, turn + 1)
-  prove every other in running { cluster_of[other] == cluster_of[turn] }
-  if running.all(other => lane_at(lanes, other) >= 0) {
-    pigeonhole_in_range(running, other => lane_at(lanes, other), 0, widths[turn])
+  prove every other in 0..=turn {
+    if turn < reach[other] { cluster_of[other] == cluster_of[turn] }
+  }
+
+  if range_list(0, turn + 1)
+      .all(other => not reaches_past(reach, other, turn) or lane_at(lanes, other) >= 0) {
+    counts_by_turn(reach, turn, turn + 1)
+    each_needs_a_lane(
+      turn + 1,
+      other => reaches_past(reach, other, turn),
+      other => lane_at(lanes, other),
+      widths[turn],
+    )
   }
 }
 
