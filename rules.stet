@@ -72,6 +72,11 @@ pub spec fn overlap(a: Item, b: Item, gap: Int) -> Bool {
   is_running(a, gap, b.start) or is_running(b, gap, a.start)
 }
 
+// Returns the item's lane, or none if it overflowed.
+pub spec fn lane_in(layout: Layout, index: Int) -> Int? {
+  if layout.placements.get(index) is some(some(placed)) { placed.lane } else { none }
+}
+
 // Each item has a placement or none, and a cluster. A placement fits in its cluster's width.
 pub spec fn is_well_formed(items: [Item], layout: Layout) -> Bool {
   layout.placements.size == items.size

@@ -4,17 +4,18 @@ pub module
 
 part rules
 part stability
-part proofs/choices
 part proofs/clusters
 part proofs/counting
-part proofs/described
+part proofs/every_lane_used
 part proofs/every_rule
-part proofs/grouped
-part proofs/layout
-part proofs/ranked
+part proofs/groups
+part proofs/lane_choice
+part proofs/lanes_needed
+part proofs/overflow
 part proofs/stable
 part proofs/still_shown
-part proofs/used
+part proofs/terms
+part proofs/widening
 
 import ./passes/assembly { Passes, assemble }
 import ./passes/clustering { Clustering, are_peaks, is_numbered, is_split, running_at }

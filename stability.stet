@@ -2,10 +2,6 @@
 
 part of spanlanes
 
-pub spec fn lane_in(layout: Layout, index: Int) -> Int? {
-  if layout.placements.get(index) is some(some(placed)) { placed.lane } else { none }
-}
-
 // Says whether next begins with the same spans as items.
 pub spec fn has_same_spans(items: [Item], next: [Item]) -> Bool {
   items.size <= next.size and every index in 0..items.size {

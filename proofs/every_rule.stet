@@ -1,4 +1,7 @@
 // Shows that a layout follows every rule, given what each pass claims about turns.
+//
+// Each lemma that's called here carries that over to the caller's items and times, and is in the
+// file beside this one that's named for its rule. They share terms.stet and counting.stet.
 
 part of spanlanes
 

@@ -33,18 +33,6 @@ spec fn Redraw.is_valid(self) -> Bool {
     and follows_rules(@next, @gap, @max_lanes, @after)
 }
 
-spec fn width_in(layout: Layout, index: Int) -> Int {
-  require 0 <= index < layout.cluster_of.size and layout.cluster_of[index] < layout.clusters.size
-
-  layout.clusters[layout.cluster_of[index]].width
-}
-
-spec fn needed_in(layout: Layout, index: Int) -> Int {
-  require 0 <= index < layout.cluster_of.size and layout.cluster_of[index] < layout.clusters.size
-
-  layout.clusters[layout.cluster_of[index]].lanes_needed
-}
-
 // The chain of overlaps from an item back to the first of its cluster is still there afterward.
 proof fn stays_linked(redraw: Redraw, first: Int, index: Int) {
   spec items = redraw.items

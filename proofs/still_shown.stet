@@ -14,10 +14,6 @@ spec fn Redraw.is_shown_alike(self, index: Int) -> Bool {
   (lane_in(@after, index) is none) == (lane_in(@before, index) is none)
 }
 
-spec fn lane_or(layout: Layout, index: Int, otherwise: Int) -> Int {
-  lane_in(layout, index) else otherwise
-}
-
 proof fn lanes_differ_at(items: [Item], gap: Int, max_lanes: Int?, layout: Layout, moment: Int) {
   require is_well_formed(items, layout), has_no_collision(items, gap, layout)
   require widths_are_least(max_lanes, layout)

@@ -1,5 +1,5 @@
-// Shows that the turns that overflow in a ranked cluster are just those that were left out, and
-// carries the reason for that over to the caller's items and times.
+// Proves overflows_only_when_full and never_yields_to_lower. It first shows that the turns that
+// overflow in a ranked cluster are just those that were left out.
 
 part of spanlanes
 
@@ -22,6 +22,19 @@ spec fn follows_choice(turns: Turns, lanes: [Size?], choice: Choice) -> Bool {
     }
 }
 
+// Says that the layout was made from the turns that were chosen by the priorities of their items.
+spec fn has_choice(items: [Item], passes: Passes, layout: Layout) -> Bool {
+  require is_well_formed(items, layout), passes.order.size == items.size, is_order(passes.order)
+
+  choice = passes.choice
+  follows_choice(passes.turns, passes.lanes, choice)
+    and has_priorities(items, passes.order, layout, choice.priorities)
+    and choice.reach.size == items.size
+    and every turn in 0..items.size {
+      choice.left_out[turn] == is_left_out(items, layout, passes.order[turn])
+    }
+}
+
 // If it found every lane taken, then one more than the limit were chosen to run together.
 proof fn chosen_turn_is_placed(turns: Turns, lanes: [Size?], choice: Choice, turn: Int) {
   require follows_choice(turns, lanes, choice), 0 <= turn < lanes.size
@@ -36,6 +49,35 @@ proof fn chosen_turn_is_placed(turns: Turns, lanes: [Size?], choice: Choice, tur
       turn,
       choice.limit,
     )
+  }
+}
+
+proof fn choice_is_kept(items: [Item], gap: Int, passes: Passes, layout: Layout) {
+  spec choice = passes.choice
+  spec cluster_of = passes.clustering.cluster_of
+  spec order = passes.order
+
+  require has_clusters(items, gap, passes, layout)
+  require passes.turns.is_dealt(passes.lanes), choice.is_valid(), choice.reach == passes.turns.reach
+  require choice.limit >= 0,
+    every cluster in layout.clusters { cluster.width == min(cluster.lanes_needed, choice.limit) }
+
+  require every turn in 0..items.size {
+    (layout.placements[order[turn]] is none) == (passes.lanes[turn] is none)
+      and passes.turns.widths[turn]
+        == if choice.left_out[turn] { 0 } else { layout.clusters[cluster_of[turn]].width }
+  }
+
+  require has_priorities(items, order, layout, choice.priorities)
+
+  claim has_choice(items, passes, layout)
+
+  // The lanes were dealt after the choice, so each turn that it chose is placed.
+  prove follows_choice(passes.turns, passes.lanes, choice)
+  prove every turn in 0..items.size {
+    choice.left_out[turn] == is_left_out(items, layout, order[turn])
+  } by {
+    chosen_turn_is_placed(passes.turns, passes.lanes, choice, turn)
   }
 }
 
@@ -95,29 +137,59 @@ proof fn left_out_was_crowded_out(
   }
 }
 
-// Says whether each lane holds, at this moment, an item that has a higher priority than the one at
-// index, or has the same and starts no later. Unlike their order, that doesn't depend on old lanes.
-spec fn is_full_at(
-  items: [Item],
-  gap: Int,
-  layout: Layout,
-  index: Int,
-  moment: Int,
-  limit: Int,
-) -> Bool {
-  require 0 <= index < items.size
+// If a turn overflowed, more than its width are running by the end of its batch.
+proof fn full_means_busier(turns: Turns, lanes: [Size?], turn: Int) {
+  require turns.is_dealt(lanes), 0 <= turn < lanes.size, lanes[turn] is none
+  claim turns.widths[turn] < running_at(turns.reach, turns.batch_ends[turn] - 1)
 
-  is_running(items[index], gap, moment) and every lane in 0..limit {
-    any other in 0..items.size {
-      lane_in(layout, other) == lane
-        and is_running(items[other], gap, moment)
-        and ranks_no_later(items[other], items[index])
-    }
-  }
+  end = turns.batch_ends[turn]
+  counts_by_turn(turns.reach, end - 1, end)
+  one_more_than_lanes(
+    end,
+    other => reaches_past(turns.reach, other, end - 1),
+    other => lane_at(lanes, other),
+    turn,
+    turns.widths[turn],
+  )
 }
 
-spec fn ranks_no_later(a: Item, b: Item) -> Bool {
-  a.priority > b.priority or (a.priority == b.priority and a.start <= b.start)
+proof fn overflow_is_forced(
+  items: [Item],
+  gap: Int,
+  max_lanes: Int?,
+  passes: Passes,
+  layout: Layout,
+) {
+  spec choice = passes.choice
+
+  require is_assembled(items, gap, passes, layout), has_clusters(items, gap, passes, layout)
+  require widths_are_least(max_lanes, layout), is_dealing_order(items, max_lanes, passes.order)
+  require has_choice(items, passes, layout)
+  require every cluster in layout.clusters {
+    cluster.width == min(cluster.lanes_needed, choice.limit)
+  }
+
+  claim overflows_only_when_full(items, gap, max_lanes, layout)
+
+  prove every index in 0..items.size {
+    if layout.placements[index] is none and not is_ranked(items, layout, index) {
+      max_lanes is some(limit)
+        and width_in(layout, index) < layout.clusters[layout.cluster_of[index]].lanes_needed
+        and every lane in 0..limit { finds_taken(items, gap, max_lanes, layout, index, lane) }
+    }
+  } by {
+    full_means_busier(passes.turns, passes.lanes, passes.turn_of[index])
+    same_taken(items, gap, max_lanes, passes, layout, index)
+  }
+
+  prove every index in 0..items.size {
+    if is_left_out(items, layout, index) {
+      max_lanes == choice.limit
+        and is_crowded_out(items, gap, max_lanes, layout, index, choice.limit)
+    }
+  } by {
+    left_out_was_crowded_out(items, gap, max_lanes, passes, layout, passes.turn_of[index])
+  }
 }
 
 proof fn overflow_found_it_full(
@@ -142,46 +214,4 @@ proof fn lower_priorities_hide_nothing(items: [Item], gap: Int, max_lanes: Int?,
   require is_well_formed(items, layout), clusters_are_linked(items, gap, layout)
   require overflows_only_when_full(items, gap, max_lanes, layout)
   claim never_yields_to_lower(items, gap, max_lanes, layout)
-}
-
-// Says that the layout was made from the turns that were chosen by the priorities of their items.
-spec fn has_choice(items: [Item], passes: Passes, layout: Layout) -> Bool {
-  require is_well_formed(items, layout), passes.order.size == items.size, is_order(passes.order)
-
-  choice = passes.choice
-  follows_choice(passes.turns, passes.lanes, choice)
-    and has_priorities(items, passes.order, layout, choice.priorities)
-    and choice.reach.size == items.size
-    and every turn in 0..items.size {
-      choice.left_out[turn] == is_left_out(items, layout, passes.order[turn])
-    }
-}
-
-proof fn choice_is_kept(items: [Item], gap: Int, passes: Passes, layout: Layout) {
-  spec choice = passes.choice
-  spec cluster_of = passes.clustering.cluster_of
-  spec order = passes.order
-
-  require has_clusters(items, gap, passes, layout)
-  require passes.turns.is_dealt(passes.lanes), choice.is_valid(), choice.reach == passes.turns.reach
-  require choice.limit >= 0,
-    every cluster in layout.clusters { cluster.width == min(cluster.lanes_needed, choice.limit) }
-
-  require every turn in 0..items.size {
-    (layout.placements[order[turn]] is none) == (passes.lanes[turn] is none)
-      and passes.turns.widths[turn]
-        == if choice.left_out[turn] { 0 } else { layout.clusters[cluster_of[turn]].width }
-  }
-
-  require has_priorities(items, order, layout, choice.priorities)
-
-  claim has_choice(items, passes, layout)
-
-  // The lanes were dealt after the choice, so each turn that it chose is placed.
-  prove follows_choice(passes.turns, passes.lanes, choice)
-  prove every turn in 0..items.size {
-    choice.left_out[turn] == is_left_out(items, layout, order[turn])
-  } by {
-    chosen_turn_is_placed(passes.turns, passes.lanes, choice, turn)
-  }
 }

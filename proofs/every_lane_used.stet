@@ -1,10 +1,6 @@
-// Shows that a cluster has an item in each of its lanes, by looking at its busiest turn.
+// Proves uses_every_lane, by looking at each cluster's busiest turn.
 
 part of spanlanes
-
-spec fn lane_at(lanes: [Size?], turn: Int) -> Int {
-  if 0 <= turn < lanes.size and lanes[turn] is some(lane) { lane } else { -1 }
-}
 
 // If one of the running turns overflowed, it found every lane taken. Otherwise they're all in
 // different lanes, and there are at least as many of them as there are lanes.

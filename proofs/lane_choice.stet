@@ -1,6 +1,29 @@
-// Carries what's proved about each turn's choice of a lane over to the caller's items and times.
+// Proves keeps_old_lanes and picks_best_lanes.
 
 part of spanlanes
+
+proof fn old_lanes_kept(items: [Item], gap: Int, max_lanes: Int?, passes: Passes, layout: Layout) {
+  require is_assembled(items, gap, passes, layout), is_dealing_order(items, max_lanes, passes.order)
+  claim keeps_old_lanes(items, gap, max_lanes, layout)
+}
+
+// A lane that's taken in terms of turns is taken in terms of items.
+proof fn same_taken(
+  items: [Item],
+  gap: Int,
+  max_lanes: Int?,
+  passes: Passes,
+  layout: Layout,
+  index: Int,
+) {
+  require is_assembled(items, gap, passes, layout), 0 <= index < items.size
+  require is_dealing_order(items, max_lanes, passes.order)
+  claim every lane in 0..passes.turns.widths[passes.turn_of[index]] {
+    if passes.turns.is_taken(passes.lanes, passes.turn_of[index], lane) {
+      finds_taken(items, gap, max_lanes, layout, index, lane)
+    }
+  }
+}
 
 // A turn's run in a lane ends at the first item that comes back to it, if there is one.
 proof fn run_ends_at_return(

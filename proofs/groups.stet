@@ -1,4 +1,4 @@
-// Carries what's proved about groups of turns over to the caller's items and times.
+// Proves groups_list_overflow, groups_are_linked and groups_are_apart.
 
 part of spanlanes
 
