@@ -12,10 +12,13 @@ part proofs/groups
 part proofs/lane_choice
 part proofs/lanes_needed
 part proofs/overflow
-part proofs/stable
-part proofs/still_shown
 part proofs/terms
 part proofs/widening
+part proofs/stability/redraw
+part proofs/stability/same_items_shown
+part proofs/stability/same_lanes
+part proofs/stability/same_room
+part proofs/stability/widths_only_grow
 
 import ./passes/assembly { Passes, assemble }
 import ./passes/clustering { Clustering, are_peaks, is_numbered, is_split, running_at }

@@ -1,4 +1,4 @@
-// What's proved about one layout and the next.
+// What's proved about one layout and the next. The proofs are in proofs/stability/.
 
 part of spanlanes
 

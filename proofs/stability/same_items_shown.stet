@@ -1,4 +1,4 @@
-// Shows that the same items are shown in a ranked cluster after the lanes are passed back in. Their
+// Shows which items are still shown, or still overflow, after the lanes are passed back in. Their
 // lanes may differ, so this goes by counting.
 
 part of spanlanes
@@ -8,10 +8,6 @@ spec fn Redraw.is_decided(self, index: Int) -> Bool {
   require @is_passed_back() and 0 <= index < @items.size
 
   @is_undisturbed(index) or ranks_no_later(@items[index], @next[@items.size])
-}
-
-spec fn Redraw.is_shown_alike(self, index: Int) -> Bool {
-  (lane_in(@after, index) is none) == (lane_in(@before, index) is none)
 }
 
 proof fn lanes_differ_at(items: [Item], gap: Int, max_lanes: Int?, layout: Layout, moment: Int) {
@@ -111,6 +107,32 @@ proof fn room_is_still_there(redraw: Redraw, index: Int, clear: Int) {
   }
 }
 
+// An item that overflowed does so again, if the items that filled the limit are still shown.
+proof fn overflow_stays(redraw: Redraw, index: Int) {
+  spec items = redraw.items
+
+  require redraw.is_passed_back(), 0 <= index < items.size, lane_in(redraw.before, index) is none
+  require every other in 0..items.size {
+    if lane_in(redraw.before, other) is not none
+        and overlap(items[other], items[index], redraw.gap)
+        and ranks_no_later(items[other], items[index]) {
+      lane_in(redraw.after, other) is not none
+    }
+  }
+
+  claim redraw.stays(index)
+
+  Redraw { gap, max_lanes, before, .. } = redraw
+  overflow_found_it_full(items, gap, max_lanes, before, index)
+  if max_lanes is some(limit) {
+    prove every moment: Int {
+      if is_full_at(items, gap, before, index, moment, limit) { redraw.stays(index) }
+    } by {
+      full_moment_stays_full(redraw, index, moment, limit)
+    }
+  }
+}
+
 // Goes down the ranking, since whether an item is shown depends only on those above it.
 proof fn ranked_item_is_shown_alike(redraw: Redraw, index: Int) {
   spec items = redraw.items
@@ -155,5 +177,22 @@ proof fn ranked_item_is_shown_alike(redraw: Redraw, index: Int) {
     }
   } else {
     overflow_stays(redraw, index)
+  }
+}
+
+// The new item's cluster has two priorities, so it's either ranked or has no overflow.
+proof fn higher_item_is_shown_alike(redraw: Redraw, index: Int) {
+  spec new = redraw.items.size
+
+  require redraw.is_passed_back(), redraw.next.size == new + 1, 0 <= index < new
+  require redraw.after.cluster_of[index] == redraw.after.cluster_of[new]
+  require redraw.items[index].priority > redraw.next[new].priority
+
+  claim redraw.is_shown_alike(index)
+
+  if is_ranked(redraw.next, redraw.after, index) {
+    ranked_item_is_shown_alike(redraw, index)
+  } else {
+    widths_only_grow(redraw, index)
   }
 }
