@@ -4,6 +4,7 @@
 
 import random
 import spanlanes { Item, Layout }
+import ../tests/helpers { passed_back, span, was_in }
 
 // One large list is timed against the same number of items in this many small ones. In O(n²) time
 // it would be 64 times as slow. In O(n log n) it's 1.5 times, or a few more with cache misses.
@@ -45,8 +46,6 @@ type Case {
   room_below: Int? = none,  // The total over all of the items.
 }
 
-fn span(start: Int, end: Int, old_lane: Int? = none) -> Item { Item { start, end, old_lane } }
-
 fn Shape.case(self, count: Int) -> Case {
   (half, quarter) = (count / 2, count / 4)
   match self {
@@ -59,7 +58,7 @@ fn Shape.case(self, count: Int) -> Case {
     :long_and_scattered => Case { items: scattered(count, count) }
     :linked_by_gap => Case { items: List.filled_by(count, i => span(i, i)), gap: half, width: half }
     :wide_then_apart => Case {
-      items: List.filled(half, span(-1, 0)) + List.filled_by(half, i => span(i, i + 1, i)),
+      items: List.filled(half, span(-1, 0)) + List.filled_by(half, i => was_in(i, i, i + 1)),
       width: half,
     }
     :all_at_once_over_limit => Case {
@@ -75,14 +74,17 @@ fn Shape.case(self, count: Int) -> Case {
       overflow: half,
     }
     :nested_from_one_lane => Case {
-      items: List.filled_by(count, i => span(-i, i + 1, 0)),
+      items: List.filled_by(count, i => was_in(0, -i, i + 1)),
       width: count,
     }
-    :all_at_once_from_one_lane => Case { items: List.filled(count, span(0, 1, half)), width: count }
+    :all_at_once_from_one_lane => Case {
+      items: List.filled(count, was_in(half, 0, 1)),
+      width: count,
+    }
     // The long items are new, and a short one comes back to each lane that they could take.
     :every_lane_wanted => Case {
       items: List.filled_by(half, i => span(i, count))
-        + List.filled_by(half, i => span(half + i, half + i + 1, i)),
+        + List.filled_by(half, i => was_in(i, half + i, half + i + 1)),
       max_lanes: half,
       width: half,
       overflow: half,
@@ -131,15 +133,15 @@ fn Shape.case(self, count: Int) -> Case {
     // A long item in the top lane holds the cluster together, after a crowd has made it wide.
     :far_above_free_lanes => Case {
       items: crowd_under_long_item(half, count)
-        + List.filled_by(half, i => span(i, i + 1, half - 2)),
+        + List.filled_by(half, i => was_in(half - 2, i, i + 1)),
       width: half,
       room_below: half * (half - 2),
     }
     // In every other pair, the lower item overlaps the higher one, and widens right up to it.
     :far_above_widened_items => Case {
       items: crowd_under_long_item(half, count)
-        + List.filled_by(quarter, i => span(2 * i, 2 * i + 1, half - 2))
-        + List.filled_by(quarter, i => span(2 * i + i % 2, 2 * i + i % 2 + 1, 0)),
+        + List.filled_by(quarter, i => was_in(half - 2, 2 * i, 2 * i + 1))
+        + List.filled_by(quarter, i => was_in(0, 2 * i + i % 2, 2 * i + i % 2 + 1)),
       width: half,
       room_below: quarter / 2 * (half - 2),
     }
@@ -147,7 +149,7 @@ fn Shape.case(self, count: Int) -> Case {
 }
 
 fn crowd_under_long_item(lanes: Int, end: Int) -> List<Item> {
-  List.filled(lanes - 1, span(-1, 0)) + [span(-1, end, lanes - 1)]
+  List.filled(lanes - 1, span(-1, 0)) + [was_in(lanes - 1, -1, end)]
 }
 
 fn scattered(count: Int, longest: Int) -> List<Item> {
@@ -160,7 +162,7 @@ fn scattered(count: Int, longest: Int) -> List<Item> {
 
 fn with_clashing_lanes(items: [Item], lanes: Int) -> List<Item> {
   var rng = random.new(2)
-  items.map(item => span(item.start, item.end, rng.below(lanes)))
+  items.map(item => was_in(rng.below(lanes), item.start, item.end))
 }
 
 // Gives each item a different priority.
@@ -199,9 +201,7 @@ fn Case.check(self, layout: Layout) {
 fn Case.time(self) -> Duration {
   started = Clock.monotonic()
   layout = spanlanes.arrange(@items, @gap, @max_lanes)
-  var items = copy @items
-  for index, placement in layout.placements { items[index].old_lane = placement?.lane }
-  again = spanlanes.arrange(items, @gap, @max_lanes)
+  again = spanlanes.arrange(passed_back(@items, layout), @gap, @max_lanes)
   elapsed = Clock.monotonic() - started
 
   @check(layout)

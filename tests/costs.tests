@@ -1,13 +1,10 @@
 // The worst that the rules in NOTES.md can do when no priorities are given. The owner has accepted
 // all of it.
 
-import spanlanes { Item, Layout, arrange }
+import spanlanes { Item, arrange }
+import ./helpers { lanes, passed_back, rooms, rooms_below, span, was_in }
 
 const many = 1000
-
-fn span(start: Int, end: Int) -> Item { Item { start, end } }
-fn was_in(lane: Int, start: Int, end: Int) -> Item { Item { start, end, old_lane: lane } }
-fn lanes(layout: Layout) -> List<Size?> { layout.placements.map(placement => placement?.lane) }
 
 // Returns meetings that start every 10 minutes, from minute 10 on.
 fn meetings(length: Int) -> List<Item> {
@@ -16,9 +13,7 @@ fn meetings(length: Int) -> List<Item> {
 
 // Lays the items out, and returns them with their lanes as their old lanes.
 fn drawn(items: [Item], max_lanes: Int? = none) -> List<Item> {
-  var next = copy items
-  for index, lane in lanes(arrange(items, max_lanes: max_lanes)) { next[index].old_lane = lane }
-  next
+  passed_back(items, arrange(items, max_lanes: max_lanes))
 }
 
 // Counts the items that had a lane, and now have another or none.
@@ -48,8 +43,8 @@ test "narrowing the limit and widening it again can change what's hidden" {
   for (limit, expected) in steps {
     layout = arrange(items, max_lanes: limit)
     expect lanes(layout) == expected
-    expect layout.placements.filter_map(at => at).all(at => at.room == 0 and at.room_below == 0)
-    items = drawn(items, max_lanes: limit)
+    expect (rooms(layout) + rooms_below(layout)).all(room => room is none or room == 0)
+    items = passed_back(items, layout)
   }
 }
 

@@ -1,11 +1,7 @@
 // Layouts that were worked out by hand.
 
-import spanlanes { Cluster, Item, Layout, OverflowGroup, Problem, arrange }
-
-fn span(start: Int, end: Int) -> Item { Item { start, end } }
-fn was_in(lane: Int, start: Int, end: Int) -> Item { Item { start, end, old_lane: lane } }
-fn lanes(layout: Layout) -> List<Size?> { layout.placements.map(placement => placement?.lane) }
-fn rooms(layout: Layout) -> List<Size?> { layout.placements.map(placement => placement?.room) }
+import spanlanes { Cluster, OverflowGroup, Problem, arrange }
+import ./helpers { lanes, rooms, span, was_in }
 
 test "no items make no clusters" { expect arrange([]).clusters.is_empty() }
 

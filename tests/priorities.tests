@@ -1,21 +1,7 @@
 // Layouts with priorities that were worked out by hand. The first eight are the owner's own.
 
-import spanlanes { Cluster, Item, Layout, OverflowGroup, arrange }
-
-fn span(start: Int, end: Int, priority: Int = 0, old_lane: Int? = none) -> Item {
-  Item { start, end, old_lane, priority }
-}
-
-fn group(start: Int, end: Int, cluster: Size, items: [Size]) -> OverflowGroup {
-  OverflowGroup { start, end, cluster, items }
-}
-
-fn lanes(layout: Layout) -> List<Size?> { layout.placements.map(placement => placement?.lane) }
-fn rooms(layout: Layout) -> List<Size?> { layout.placements.map(placement => placement?.room) }
-
-fn rooms_below(layout: Layout) -> List<Size?> {
-  layout.placements.map(placement => placement?.room_below)
-}
+import spanlanes { Cluster, arrange }
+import ./helpers { group, lanes, rooms, rooms_below, span, was_in }
 
 test "an all-day block with a low priority gives way to the meetings" {
   items = [span(0, 480, priority: -1), span(60, 120), span(120, 180), span(300, 330)]
@@ -36,7 +22,7 @@ test "an item that overflows never keeps another out" {
 }
 
 test "an old lane doesn't save an item from a higher priority, which only matters under a limit" {
-  items = [span(0, 60, old_lane: 0), span(10, 70, old_lane: 1), span(30, 50, priority: 5)]
+  items = [was_in(0, 0, 60), was_in(1, 10, 70), span(30, 50, priority: 5)]
   layout = arrange(items, max_lanes: 2)
   expect lanes(layout) == [0, none, 1] and rooms(layout) == [0, none, 0]
   expect layout.overflow == [1]
@@ -48,8 +34,8 @@ test "an old lane doesn't save an item from a higher priority, which only matter
 
 test "an item that fits is shown, even if one of higher priority has to move for it" {
   items = [
-    span(0, 20, priority: 1, old_lane: 0),
-    span(40, 60, priority: 1, old_lane: 1),
+    was_in(0, 0, 20, priority: 1),
+    was_in(1, 40, 60, priority: 1),
     span(10, 50),
     span(15, 45, priority: -1),
   ]
@@ -85,7 +71,7 @@ test "a cluster can have several groups" {
 }
 
 test "a tie goes to an item with an old lane, and a group lists its items as the cluster does" {
-  items = [span(0, 60), span(0, 30, old_lane: 1), span(0, 90), span(10, 20, priority: 1)]
+  items = [span(0, 60), was_in(1, 0, 30), span(0, 90), span(10, 20, priority: 1)]
   layout = arrange(items, max_lanes: 2)
   expect lanes(layout) == [none, 1, none, 0] and rooms(layout) == [none, 0, none, 0]
   expect layout.overflow == [0, 2]
@@ -93,7 +79,11 @@ test "a tie goes to an item with an old lane, and a group lists its items as the
 }
 
 test "a cluster with just one priority is laid out as if it had none" {
-  items = [span(0, 10, 7, old_lane: 0), span(5, 20, 7, old_lane: 0), span(5, 8, 7, old_lane: 1)]
+  items = [
+    was_in(0, 0, 10, priority: 7),
+    was_in(0, 5, 20, priority: 7),
+    was_in(1, 5, 8, priority: 7),
+  ]
   layout = arrange(items, max_lanes: 2)
   expect lanes(layout) == [0, none, 1] and rooms(layout) == [0, none, 0]
   expect layout.overflow == [1]
@@ -104,7 +94,7 @@ test "a cluster with just one priority is laid out as if it had none" {
 }
 
 test "a shown item doesn't stay out of the old lane of one that overflows" {
-  items = [span(0, 9, priority: 1), span(1, 9, priority: 1), span(2, 9, old_lane: 0)]
+  items = [span(0, 9, priority: 1), span(1, 9, priority: 1), was_in(0, 2, 9)]
   expect lanes(arrange(items, max_lanes: 2)) == [0, 1, none]
 }
 
@@ -133,7 +123,7 @@ test "one more lane can hide an item that was shown" {
 }
 
 test "with a limit of 0, there are still clusters and groups" {
-  layout = arrange([span(0, 10, priority: 1), span(5, 20, old_lane: 0), span(30, 30)], max_lanes: 0)
+  layout = arrange([span(0, 10, priority: 1), was_in(0, 5, 20), span(30, 30)], max_lanes: 0)
   expect lanes(layout) == [none, none, none] and layout.overflow == [0, 1, 2]
   expect layout.clusters == [
     Cluster { start: 0, end: 20, width: 0, lanes_needed: 2, items: [0, 1] },
@@ -145,10 +135,10 @@ test "with a limit of 0, there are still clusters and groups" {
 
 test "a gap, a limit, old lanes and a priority work together, at times before 0" {
   items = [
-    span(-60, 0, old_lane: 2),
-    span(-60, -40, old_lane: 0),
-    span(-60, -40, old_lane: 1),
-    span(-35, -35, old_lane: 1),
+    was_in(2, -60, 0),
+    was_in(0, -60, -40),
+    was_in(1, -60, -40),
+    was_in(1, -35, -35),
     span(-50, -20, priority: -1),
   ]
 
@@ -162,7 +152,7 @@ test "a gap, a limit, old lanes and a priority work together, at times before 0"
 
 test "a priority may be any Int" {
   (low, high) = (Int.min_value(), Int.max_value())
-  items = [low, low + 1, 0, high - 1, high].map(priority => span(0, 9, priority))
+  items = [low, low + 1, 0, high - 1, high].map(priority => span(0, 9, priority: priority))
   for limit in 0..=5 {
     expect arrange(items, max_lanes: limit).overflow == List.filled_by(5 - limit, at => Size(at))
   }

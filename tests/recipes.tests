@@ -1,9 +1,8 @@
 // The README's example, and its two recipes for priorities.
 
 import random
-import spanlanes { Item, Layout, OverflowGroup, arrange }
-
-fn lanes(layout: Layout) -> List<Size?> { layout.placements.map(placement => placement?.lane) }
+import spanlanes { Item, OverflowGroup, arrange }
+import ./helpers { lanes, rooms, rooms_below }
 
 test "the example gives what the README shows" {
   items = [
@@ -17,8 +16,8 @@ test "the example gives what the README shows" {
 
   layout = arrange(items, gap: 5, max_lanes: 2)
   expect lanes(layout) == [none, 1, 0, 0, none, 1]
-  expect layout.placements.map(placement => placement?.room) == [none, 0, 0, 1, none, 0]
-  expect layout.placements.map(placement => placement?.room_below) == [none, 0, 0, 0, none, 1]
+  expect rooms(layout) == [none, 0, 0, 1, none, 0]
+  expect rooms_below(layout) == [none, 0, 0, 0, none, 1]
   expect layout.overflow_groups == [OverflowGroup { start: 0, end: 480, cluster: 0, items: [0, 4] }]
 }
 

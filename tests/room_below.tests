@@ -1,16 +1,7 @@
 // Room below, in layouts that were worked out by hand. The first six are the owner's own.
 
-import spanlanes { Item, Layout, Placement, arrange }
-
-fn span(start: Int, end: Int) -> Item { Item { start, end } }
-fn was_in(lane: Int, start: Int, end: Int) -> Item { Item { start, end, old_lane: lane } }
-fn lanes(layout: Layout) -> List<Size?> { layout.placements.map(placement => placement?.lane) }
-fn rooms(layout: Layout) -> List<Size?> { layout.placements.map(placement => placement?.room) }
-fn widths(layout: Layout) -> List<Size> { layout.clusters.map(cluster => cluster.width) }
-
-fn rooms_below(layout: Layout) -> List<Size?> {
-  layout.placements.map(placement => placement?.room_below)
-}
+import spanlanes { Item, Placement, arrange }
+import ./helpers { lanes, rooms, rooms_below, span, was_in, widths }
 
 test "an item that keeps a high lane widens into the empty one below it" {
   layout = arrange([was_in(0, 0, 90), was_in(1, 0, 30), was_in(2, 0, 30), was_in(2, 40, 60)])
