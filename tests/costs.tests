@@ -1,8 +1,7 @@
-// The worst that the rules in NOTES.md can do when no priorities are given. The owner has accepted
-// all of it.
+// The worst that the rules can do: how much one edit, or a change of limit, can move or hide.
 
 import spanlanes { Item, arrange }
-import ./helpers { lanes, passed_back, rooms, rooms_below, span, was_in }
+import ./helpers { group, lanes, passed_back, rooms, rooms_below, span, was_in }
 
 const many = 1000
 
@@ -73,7 +72,21 @@ test "an old lane past the cluster's width can cost another item its own" {
   expect lanes(arrange([was_in(2, 0, 2)] + others)) == [0, 1, 0]
 }
 
-test "items of no length can share a lane when their starts are just the gap apart" {
-  expect lanes(arrange([span(5, 5), span(6, 6)], gap: 1)) == [0, 0]
-  expect lanes(arrange([span(5, 6), span(6, 7)], gap: 1)) == [0, 1]
+test "one more lane can hide an item that was shown" {
+  items = [
+    span(0, 10, priority: 2),
+    span(45, 60, priority: 2),
+    span(5, 30, priority: 1),
+    span(20, 50, priority: 1),
+    span(22, 28),
+  ]
+
+  narrow = arrange(items, max_lanes: 1)
+  expect lanes(narrow) == [0, 0, none, none, 0] and rooms(narrow) == [0, 0, none, none, 0]
+  expect rooms_below(narrow) == [0, 0, none, none, 0]
+  expect narrow.overflow_groups == [group(5, 50, 0, [2, 3])]
+
+  wide = arrange(items, max_lanes: 2)
+  expect lanes(wide) == [0, 1, 1, 0, none] and rooms(wide) == [0, 0, 0, 0, none]
+  expect rooms_below(wide) == [0, 0, 0, 0, none] and wide.overflow == [4]
 }

@@ -1,4 +1,4 @@
-// Layouts with priorities that were worked out by hand. The first eight are the owner's own.
+// How priorities decide what overflows, and the groups that come of it.
 
 import spanlanes { Cluster, arrange }
 import ./helpers { group, lanes, rooms, rooms_below, span, was_in }
@@ -96,30 +96,6 @@ test "a cluster with just one priority is laid out as if it had none" {
 test "a shown item doesn't stay out of the old lane of one that overflows" {
   items = [span(0, 9, priority: 1), span(1, 9, priority: 1), was_in(0, 2, 9)]
   expect lanes(arrange(items, max_lanes: 2)) == [0, 1, none]
-}
-
-test "a shown item widens over one that overflows" {
-  items = [span(0, 9, priority: 1), span(0, 9, priority: 1), span(5, 30), span(20, 25)]
-  expect rooms(arrange(items, max_lanes: 2)) == [0, 0, none, 1]
-}
-
-test "one more lane can hide an item that was shown" {
-  items = [
-    span(0, 10, priority: 2),
-    span(45, 60, priority: 2),
-    span(5, 30, priority: 1),
-    span(20, 50, priority: 1),
-    span(22, 28),
-  ]
-
-  narrow = arrange(items, max_lanes: 1)
-  expect lanes(narrow) == [0, 0, none, none, 0] and rooms(narrow) == [0, 0, none, none, 0]
-  expect rooms_below(narrow) == [0, 0, none, none, 0]
-  expect narrow.overflow_groups == [group(5, 50, 0, [2, 3])]
-
-  wide = arrange(items, max_lanes: 2)
-  expect lanes(wide) == [0, 1, 1, 0, none] and rooms(wide) == [0, 0, 0, 0, none]
-  expect rooms_below(wide) == [0, 0, 0, 0, none] and wide.overflow == [4]
 }
 
 test "with a limit of 0, there are still clusters and groups" {

@@ -1,7 +1,30 @@
-// Room below, in layouts that were worked out by hand. The first six are the owner's own.
+// How far items widen: first their room, and then their room below.
 
 import spanlanes { Item, Placement, arrange }
 import ./helpers { lanes, rooms, rooms_below, span, was_in, widths }
+
+test "an item widens up to its cluster's edge" {
+  layout = arrange([span(0, 20), span(0, 5), span(0, 5), span(0, 5), span(8, 9), span(30, 40)])
+  expect lanes(layout) == [0, 1, 2, 3, 1, 0]
+  expect rooms(layout) == [0, 0, 0, 0, 2, 0]
+}
+
+test "widening stops at an item that started earlier, counting the gap" {
+  layout = arrange([span(0, 2), span(0, 2), span(1, 7), span(8, 9)], gap: 2)
+  expect lanes(layout) == [0, 1, 2, 0]
+  expect rooms(layout) == [0, 0, 0, 1]
+}
+
+test "widening stops at an item that starts later" {
+  layout = arrange([span(0, 2), span(0, 2), span(1, 6), span(5, 12), span(8, 9)])
+  expect lanes(layout) == [0, 1, 2, 0, 1]
+  expect rooms(layout) == [0, 0, 0, 0, 1]
+}
+
+test "a shown item widens over one that overflows" {
+  items = [span(0, 9, priority: 1), span(0, 9, priority: 1), span(5, 30), span(20, 25)]
+  expect rooms(arrange(items, max_lanes: 2)) == [0, 0, none, 1]
+}
 
 test "an item that keeps a high lane widens into the empty one below it" {
   layout = arrange([was_in(0, 0, 90), was_in(1, 0, 30), was_in(2, 0, 30), was_in(2, 40, 60)])
