@@ -3,6 +3,13 @@
 pub module
 
 part rules
+part rules/clusters
+part rules/groups
+part rules/lanes
+part rules/overflow
+part rules/refusals
+part rules/terms
+part rules/widening
 part stability
 part proofs/clusters
 part proofs/counting

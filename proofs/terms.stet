@@ -1,4 +1,4 @@
-// The terms that several proofs share. Those that the rules use too are with the rules.
+// The terms that several proofs share. Those that the rules use too are in rules/terms.stet.
 
 part of spanlanes
 
