@@ -54,13 +54,9 @@ pub spec fn clusters_span_items(items: [Item], layout: Layout) -> Bool {
     }
 }
 
-// Clusters are in order of time, with the gap between them, so one is never drawn over another.
+// One cluster is never drawn over another.
 pub spec fn clusters_are_apart(gap: Int, clusters: [Cluster]) -> Bool {
-  every b in 0..clusters.size {
-    every a in 0..b {
-      clusters[a].start < clusters[b].start and clusters[a].end + gap <= clusters[b].start
-    }
-  }
+  are_apart(gap, clusters.map(cluster => (cluster.start, cluster.end)))
 }
 
 pub spec fn count_running(items: [Item], gap: Int, moment: Int) -> Int {

@@ -56,11 +56,7 @@ pub spec fn spans_items(items: [Item], group: OverflowGroup) -> Bool {
     and any index in group.items { items[index].end == group.end }
 }
 
-// Groups are in order of time, with the gap between them, so one marker never covers another.
+// One group's marker never covers another's.
 pub spec fn groups_are_apart(gap: Int, groups: [OverflowGroup]) -> Bool {
-  every b in 0..groups.size {
-    every a in 0..b {
-      groups[a].start < groups[b].start and groups[a].end + gap <= groups[b].start
-    }
-  }
+  are_apart(gap, groups.map(group => (group.start, group.end)))
 }

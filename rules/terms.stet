@@ -76,3 +76,10 @@ pub spec fn finds_taken(
       and (goes_before(items, max_lanes, other, index) or items[other].old_lane == lane)
   }
 }
+
+// Says whether these pairs of a start and an end are in order of time, with the gap between them.
+pub spec fn are_apart(gap: Int, times: [(Int, Int)]) -> Bool {
+  every b in 0..times.size {
+    every a in 0..b { times[a].0 < times[b].0 and times[a].1 + gap <= times[b].0 }
+  }
+}
