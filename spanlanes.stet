@@ -34,8 +34,8 @@ import ./passes/describing { describe_clusters, lists_turns, spans_turns }
 import ./passes/grouping { Overflow, group_overflow }
 import ./passes/ranking { Choice, find_left_out, has_priorities, ranked_priorities }
 import ./passes/sweep {
-  Sweep, ends_batches, goes_before, had_lane_below, is_dealing_order, is_inverse, is_order,
-  is_running, is_sweep, turns_by_item,
+  Sweep, ends_batches, goes_before, is_dealing_order, is_inverse, is_order, is_running, is_sweep,
+  old_lane_is_allowed, turns_by_item,
 }
 import ./passes/widening { find_floors, find_stops, is_floor, is_stop }
 

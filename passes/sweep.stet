@@ -20,7 +20,8 @@ pub spec fn is_running(item: Item, gap: Int, moment: Int) -> Bool {
   moment == item.start or item.start <= moment < item.end + gap
 }
 
-pub spec fn had_lane_below(item: Item, max_lanes: Int?) -> Bool {
+// Says whether the item had a lane last time, and the limit still allows that lane.
+pub spec fn old_lane_is_allowed(item: Item, max_lanes: Int?) -> Bool {
   item.old_lane is some(lane) and 0 <= lane < (max_lanes else lane + 1)
 }
 
@@ -31,8 +32,8 @@ pub spec fn goes_before(items: [Item], max_lanes: Int?, a: Int, b: Int) -> Bool 
 
   if items[a].start != items[b].start {
     items[a].start < items[b].start
-  } else if had_lane_below(items[a], max_lanes) != had_lane_below(items[b], max_lanes) {
-    had_lane_below(items[a], max_lanes)
+  } else if old_lane_is_allowed(items[a], max_lanes) != old_lane_is_allowed(items[b], max_lanes) {
+    old_lane_is_allowed(items[a], max_lanes)
   } else if items[a].end != items[b].end {
     items[a].end > items[b].end
   } else {
@@ -204,6 +205,8 @@ fn dealing_order(items: [Item], max_lanes: Int?) -> List<Size> {
 }
 
 fn has_allowed_lane(item: Item, max_lanes: Int?) -> Bool {
+  claim result == old_lane_is_allowed(item, max_lanes)
+
   lane = item.old_lane else return false
   if max_lanes is some(limit) { 0 <= lane < limit } else { 0 <= lane }
 }

@@ -162,7 +162,7 @@ proof fn ranked_item_is_shown_alike(redraw: Redraw, index: Int) {
 
   if was_shown {
     // Its old lane puts it ahead of the hidden items that it ties with, and of the new one.
-    prove had_lane_below(next[index], max_lanes)
+    prove old_lane_is_allowed(next[index], max_lanes)
 
     if next.size > items.size and has_clear_lane(items, next, gap, before, after) {
       prove every clear in 0..width_in(after, items.size) {
