@@ -27,7 +27,7 @@ part proofs/stability/same_lanes
 part proofs/stability/same_room
 part proofs/stability/widths_only_grow
 
-import ./passes/assembly { Passes, assemble }
+import ./passes/assembly { assemble, place_items }
 import ./passes/clustering { Clustering, are_peaks, is_numbered, is_split, running_at }
 import ./passes/dealing { Turns, deal, old_lanes_by_turn, widths_by_turn }
 import ./passes/describing { describe_clusters, lists_turns, spans_turns }
@@ -123,25 +123,16 @@ pub fn arrange(items: [Item], gap: Int = 0, max_lanes: Int? = none) -> Layout fa
 
   stops = find_stops(reach, widths, lanes)
   floors = find_floors(reach, widths, lanes, stops)
+
+  turn_of = turns_by_item(order)
+  placements = place_items(turn_of, widths, lanes, stops, floors)
   groups = group_overflow(items, order, reach, clustering.cluster_of, lanes)
+  layout = assemble(placements, turn_of, clustering.cluster_of, clusters, groups)
 
-  passes = Passes {
-    order,
-    turn_of: turns_by_item(order),
-    clustering,
-    clusters,
-    choice: Choice { reach, priorities, limit, left_out },
-    turns,
-    lanes,
-    stops,
-    floors,
-    groups,
-  }
-
-  spec assembled = passes
-  layout = assemble(passes)
+  spec choice = Choice { reach, priorities, limit, left_out }
+  spec passes = Passes { order, turn_of, clustering, choice, turns, lanes, stops, floors }
   prove is_well_formed(items, layout)  // Stating this first saves a long search.
-  proof every_rule_holds(items, gap, max_lanes, assembled, layout)
+  proof every_rule_holds(items, gap, max_lanes, passes, layout)
   layout
 }
 

@@ -1,42 +1,39 @@
 // Puts what the other passes found for each turn into a layout, which goes by the items' indexes.
 
 import ../spanlanes { Cluster, Layout, OverflowGroup, Placement, lists_unplaced }
-import ./clustering { Clustering }
-import ./dealing { Turns }
-import ./ranking { Choice }
 
-// All that arrange works out on its way to a layout.
-pub data Passes {
-  order: [Size],
+// Returns each item's placement, or none if its turn has no lane.
+pub inline fn place_items(
   turn_of: [Size],
-  clustering: Clustering,
-  clusters: List<Cluster>,
-  choice: Choice,
-  turns: Turns,
+  widths: [Size],
   lanes: [Size?],
   stops: [Size],
   floors: [Size],
-  groups: List<OverflowGroup>,
-}
-
-pub inline fn assemble(take passes: Passes) -> Layout {
-  Passes { turn_of, clustering, clusters, turns, lanes, stops, floors, groups, .. } = take passes
-  placements = turn_of.map(turn => {
+) -> List<Placement?> {
+  turn_of.map(turn => {
     lane = try lanes[turn]
     some(Placement {
       lane,
       room: stops[turn] - lane - 1,
-      width: turns.widths[turn],
+      width: widths[turn],
       room_below: lane - floors[turn],
     })
   })
+}
 
+pub inline fn assemble(
+  take placements: List<Placement?>,
+  turn_of: [Size],
+  cluster_of: [Size],
+  take clusters: List<Cluster>,
+  take overflow_groups: List<OverflowGroup>,
+) -> Layout {
   Layout {
     placements,
     overflow: unplaced(placements),
     clusters,
-    cluster_of: turn_of.map(turn => clustering.cluster_of[turn]),
-    overflow_groups: groups,
+    cluster_of: turn_of.map(turn => cluster_of[turn]),
+    overflow_groups,
   }
 }
 

@@ -19,7 +19,7 @@ pub spec fn turn_ranks_before(priorities: [Int?], a: Int, b: Int) -> Bool {
 }
 
 // Which turns are left out, along with all that the choice depends on.
-pub data Choice { reach: [Size], priorities: [Int?], limit: Int, left_out: [Bool] }
+pub spec data Choice { reach: [Size], priorities: [Int?], limit: Int, left_out: [Bool] }
 
 // Says whether this turn was chosen to be shown, and is running at the turn `at`.
 pub spec fn Choice.covers(self, turn: Int, at: Int) -> Bool {

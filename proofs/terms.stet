@@ -2,6 +2,19 @@
 
 part of spanlanes
 
+// All that arrange works out on its way to a layout. Only proofs hold it, so that the code can free
+// each list after its last use.
+spec data Passes {
+  order: List<Size>,
+  turn_of: List<Size>,
+  clustering: Clustering,
+  choice: Choice,
+  turns: Turns,
+  lanes: List<Size?>,
+  stops: List<Size>,
+  floors: List<Size>,
+}
+
 spec fn width_in(layout: Layout, index: Int) -> Int {
   require 0 <= index < layout.cluster_of.size and layout.cluster_of[index] < layout.clusters.size
 
