@@ -1,10 +1,16 @@
-// The README's example, and its two recipes for priorities.
+// The README's two examples, and its two recipes for priorities.
 
 import random
 import spanlanes { Item, OverflowGroup, arrange }
-import ./helpers { lanes, rooms, rooms_below }
+import ./helpers { lanes, rooms, rooms_below, span }
 
-test "the example gives what the README shows" {
+test "the first layout is what the README shows" {
+  layout = arrange([span(0, 120), span(0, 30), span(15, 45), span(60, 90), span(180, 240)])
+  expect lanes(layout) == [0, 1, 2, 1, 0] and rooms(layout) == [0, 0, 0, 1, 0]
+  expect layout.placements.map(placement => placement?.width) == [3, 3, 3, 3, 1]
+}
+
+test "the example with a limit gives what the README shows" {
   items = [
     Item { start: 0, end: 480, priority: -1 },
     Item { start: 0, end: 30, old_lane: 1 },
