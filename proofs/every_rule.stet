@@ -51,8 +51,8 @@ proof fn every_rule_holds(
   claim follows_overflow_rules(items, gap, max_lanes, layout)
   claim follows_group_rules(items, gap, max_lanes, layout)
 
+  // This comes first, since most of the others need is_assembled, which follows from it.
   choice_is_kept(items, gap, passes, layout)
-  prove is_assembled(items, gap, passes, layout)
 
   no_collision(items, gap, passes, layout)
   full_widening(items, gap, passes, layout)

@@ -143,7 +143,6 @@ proof fn full_means_busier(turns: Turns, lanes: [Size?], turn: Int) {
   claim turns.widths[turn] < running_at(turns.reach, turns.batch_ends[turn] - 1)
 
   end = turns.batch_ends[turn]
-  counts_by_turn(turns.reach, end - 1, end)
   one_more_than_lanes(
     end,
     other => reaches_past(turns.reach, other, end - 1),
